@@ -1,0 +1,85 @@
+// Reads and writes cycle notation, such as "(1 2)(3 4), (1 2 3)".
+import scan
+import ./permutation { Permutation, Point }
+
+pub type Mistake =
+  | expected_cycle
+  | expected_point
+  | expected_comma
+  | bad_point(Text)
+  | repeated_point(Text)
+  | ambiguous_cycle(Text)
+
+pub fn Mistake.message(self) -> Text {
+  match self {
+    :expected_cycle => "Expected a permutation, written in cycles such as (1 2 3)."
+    :expected_point => "Expected a point's number, or a ) to close the cycle."
+    :expected_comma => "Expected a comma before the next permutation."
+    :bad_point(digits) => "{digits} can't be a point. Points run from 1 to {Int.max_value()}."
+    :repeated_point(cycle) => "The cycle ({cycle}) repeats a point."
+    :ambiguous_cycle(digits) =>
+      "({digits}) could be one point or several. Add spaces, or leave out a point that stays put."
+  }
+}
+
+const digit_set = ascii_set("0123456789")
+
+// The runs of digits between a pair of parentheses.
+type WrittenCycle = List<Text>
+
+pub fn write(permutation: Permutation) -> Text {
+  cycles = permutation.cycles()
+  if cycles.is_empty() { return "e" }
+  cycles.map(cycle => "(" + cycle.map(point => "{point}").join(" ") + ")").join("")
+}
+
+// Reads one or more permutations with commas between them.
+pub fn read_all(text: Str) -> List<Permutation> {
+  var scanner = scan.new(text)
+  var written: List<List<WrittenCycle>> = [scan_permutation(edit scanner)]
+  while scanner.eat_token(",") { written.push(scan_permutation(edit scanner)) }
+  if scanner.skip_to_token() is not none { fail Mistake.expected_comma }
+
+  // Textbooks write (123) for (1 2 3). That's only safe to assume if no cycle separates its points.
+  is_compact = written.all(cycles => cycles.all(cycle => cycle.size <= 1))
+  written.map(cycles => {
+    var product = Permutation.identity()
+    for cycle in cycles { product = product.after(read_cycle(cycle, is_compact)) }
+    product
+  })
+}
+
+fn scan_permutation(edit scanner: scan.Scanner) -> List<WrittenCycle> {
+  var cycles = List<WrittenCycle>()
+  if scanner.eat_token("e") { return cycles }
+  while scanner.eat_token("(") { cycles.push(scan_rest_of_cycle(edit scanner)) }
+  if cycles.is_empty() { fail Mistake.expected_cycle }
+  cycles
+}
+
+fn scan_rest_of_cycle(edit scanner: scan.Scanner) -> WrittenCycle {
+  var numbers = List<Text>()
+  while not scanner.eat_token(")") {
+    if not numbers.is_empty() { _ = scanner.eat_token(",") }
+    digits = scanner.eat_word(digit_set)
+    if digits.is_empty() { fail Mistake.expected_point }
+    numbers.push(digits)
+  }
+
+  numbers
+}
+
+fn read_cycle(cycle: WrittenCycle, is_compact: Bool) -> Permutation {
+  points = match cycle {
+    [digits] if is_compact => digits.char_list().map(digit => read_point("{digit}"))
+    [digits] if digits.size > 1 => fail Mistake.ambiguous_cycle(digits)
+    else => cycle.map(digits => read_point(digits))
+  }
+
+  Permutation.cycle(points) else fail Mistake.repeated_point(cycle.join(" "))
+}
+
+fn read_point(digits: Str) -> Point {
+  number = digits.to_int() else fail Mistake.bad_point(digits)
+  Point.of(number) else fail Mistake.bad_point(digits)
+}

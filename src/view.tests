@@ -1,0 +1,14 @@
+// A Session runs the view with no terminal.
+
+// Returns the text on the screen after these keys are typed.
+fn screen_after(keys: Str) -> Text {
+  var app = App.new(), session = ui.Session.new((40, 10))
+  session.send_keys(keys)
+  frame = session.render((edit provider) => with ui.View = edit provider { show(edit app) })
+  frame.text()
+}
+
+test "what's typed is read at Enter" {
+  expect screen_after("(12)(23)\r").contains("(1 2 3)")
+  expect screen_after("(1 1)\r").contains("repeats a point")
+}

@@ -1,0 +1,37 @@
+import ./helpers { generated, images }
+import ./model
+import ./notation
+
+test "the simplest elements come first, whichever generators were used" {
+  made = generated(each("(1 2), (1 2 3)", "(2 3), (1 3), e, (1 3)"))
+  expect made.permutations.map(element => notation.write(element))
+    == ["e", "(1 2)", "(1 3)", "(2 3)", "(1 2 3)", "(1 3 2)"]
+  expect List.filled_by(6, a => Int(made.group.order_of(a))) == [1, 2, 2, 2, 3, 3]
+}
+
+expect generated("e").group.order == 1
+
+fn long_cycle(size: Size) -> Text { "(" + List.filled_by(size, at => "{at + 1}").join(" ") + ")" }
+
+test "120 elements are allowed, and 121 aren't" {
+  expect generated("(1 2), (1 2 3 4 5)").group.order == 120
+  expect generated(long_cycle(120)).group.order == 120
+  expect generated(long_cycle(121)) fails TooLarge {}
+  expect generated("(1 2), {long_cycle(50)}") fails TooLarge {}
+}
+
+test "the elements and their products match the model's" (recipe: model.Recipe) {
+  expected = model.combinations(recipe.map(swaps => model.from_swaps(swaps))) else {
+    expect generated(model.typed(recipe)) fails TooLarge {}
+    return
+  }
+
+  made = generated(model.typed(recipe))
+  elements = made.permutations.map(element => images(element))
+  expect elements.sorted() == expected
+  for a, left in elements {
+    for b, right in elements {
+      expect elements[made.group.product(a, b)] == model.combine(left, right)
+    }
+  }
+}

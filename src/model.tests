@@ -1,0 +1,49 @@
+// A slow, plain version of the spec, which calls none of the program's code. A permutation is a
+// list of images, with points numbered from 0, and a set of them is a sorted list.
+
+pub type Images = List<Int>
+
+pub const point_count = 6
+pub type SmallPoint = Int where 0 <= it < point_count
+pub type Swaps = List<(SmallPoint, SmallPoint)> where it.size <= 5
+
+// Up to three permutations. Five swaps are enough to make any permutation of six points.
+pub type Recipe = List<Swaps> where 1 <= it.size <= 3
+
+pub fn from_swaps(swaps: Swaps) -> Images {
+  var images = List.filled_by(point_count, point => Int(point))
+  for (a, b) in swaps { images.swap(a, b) }
+  images
+}
+
+// What a student would type for these permutations.
+pub fn typed(recipe: Recipe) -> Text {
+  recipe
+    .map(swaps => {
+      var text = "()"
+      for (a, b) in swaps {
+        if a != b { text.add("({a + 1} {b + 1})") }
+      }
+
+      text
+    })
+    .join(", ")
+}
+
+pub fn combine(a: Images, b: Images) -> Images { b.map(point => a[point]) }
+
+// Combines every pair until nothing new appears. Returns none once there are more than 120.
+pub fn combinations(generators: [Images]) -> List<Images>? {
+  var all = Set.of(generators)
+  all.add(from_swaps([]))
+  while all.size <= 120 {
+    known = all.keys()
+    for a in known {
+      for b in known { all.add(combine(a, b)) }
+    }
+
+    if all.size == known.size { return known.sorted() }
+  }
+
+  none
+}

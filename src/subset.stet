@@ -1,0 +1,52 @@
+// A set of a group's elements.
+import ./group { Element, max_order }
+
+pub type Subset { flags: [Bool; max_order] }
+
+pub fn Subset.empty() -> Subset { Subset { flags: [false; max_order] } }
+
+pub fn Subset.has(self, element: Element) -> Bool { @flags[element] }
+
+pub fn Subset.add(edit self, element: Element) { @flags[element] = true }
+
+pub fn Subset.count(self) -> Size { @flags.count(flag => flag) }
+
+// The members, in ascending order.
+pub fn Subset.list(self) -> List<Element> {
+  claim every element in 0..max_order { result.has(element) == @has(element) }
+
+  var members = List<Element>()
+  for element in 0..max_order {
+    invariant every x in 0..max_order { members.has(x) == (x < element and @has(x)) }
+
+    if @has(element) { members.push(element) }
+  }
+
+  members
+}
+
+pub spec fn is_subset(inner: Subset, outer: Subset) -> Bool {
+  every element in 0..max_order {
+    if inner.has(element) { outer.has(element) }
+  }
+}
+
+pub fn Subset.is_within(self, outer: Subset) -> Bool {
+  claim result == is_subset(self, outer)
+
+  for element in 0..max_order {
+    if @has(element) and not outer.has(element) { return false }
+  }
+
+  true
+}
+
+pub proof fn mutual_subsets_are_equal(a: Subset, b: Subset) {
+  require is_subset(a, b), is_subset(b, a)
+  claim a == b
+}
+
+pub proof fn proper_subset_is_smaller(inner: Subset, outer: Subset) {
+  require is_subset(inner, outer), inner != outer
+  claim inner.count() < outer.count()
+}

@@ -47,3 +47,40 @@ pub fn combinations(generators: [Images]) -> List<Images>? {
 
   none
 }
+
+// Every subgroup is a join of cyclic ones, so this joins those until nothing new appears.
+pub fn subgroups(group: [Images]) -> List<List<Images>> {
+  var generators_of = Map<List<Images>, List<Images>>()
+  generators_of[[from_swaps([])]] = []
+  for element in group {
+    for generators in generators_of.values() {
+      more = generators + [element]
+      _ = generators_of.get_or_insert(words_in(more), more)
+    }
+  }
+
+  generators_of.keys().sorted()
+}
+
+// The same set as `combinations`, found faster by making longer and longer products.
+fn words_in(generators: [Images]) -> List<Images> {
+  var all = Set<Images>(), pending: List<Images> = [from_swaps([])]
+  while pending.pop() is some(word) {
+    if all.add(word) {
+      pending.append(generators.map(generator => combine(generator, word)))
+    }
+  }
+
+  all.keys().sorted()
+}
+
+fn is_inside(inner: [Images], outer: [Images]) -> Bool {
+  inner.size < outer.size and inner.all(element => outer.has(element))
+}
+
+pub fn maximal(all: [List<Images>], outer: [Images]) -> List<List<Images>> {
+  all.filter(inner => {
+    is_inside(inner, outer)
+      and not all.any(other => is_inside(inner, other) and is_inside(other, outer))
+  })
+}

@@ -1,0 +1,90 @@
+// A group's subgroups in a numbered list, and which ones lie just below each.
+import ./group { Element, Group }
+import ./search { find_subgroups }
+import ./span { is_generated_by, is_subgroup }
+import ./subset { Subset, is_subset }
+
+pub data Subgroup { members: Subset, generators: List<Element> }
+
+// The subgroups run from the largest to the smallest. Other modules refer to one by its position.
+pub type Lattice { pub readonly group: Group, pub readonly subgroups: List<Subgroup> }
+  // The generators produce exactly the members.
+  claim every subgroup in @subgroups {
+    is_generated_by(@group, subgroup.members, subgroup.generators)
+  }
+
+  // Each subgroup appears exactly once.
+  claim every set: Subset {
+    if is_subgroup(@group, set) {
+      any subgroup in @subgroups { subgroup.members == set }
+    }
+  }
+  claim @subgroups.all_distinct(subgroup => subgroup.members)
+
+// The position of the group itself.
+pub const whole_group = 0
+
+pub fn Lattice.new(take group: Group) -> Lattice {
+  claim result.group == old group
+
+  var subgroups =
+    find_subgroups(group).map((members, generators) => Subgroup { members, generators })
+  subgroups.sort_by(subgroup => (-subgroup.members.count(), subgroup.members.list()))
+  Lattice { group, subgroups }
+}
+
+pub fn Lattice.positions(self) -> List<Size> { List.filled_by(@subgroups.size, at => Size(at)) }
+
+spec fn is_proper_subset(inner: Subset, outer: Subset) -> Bool {
+  opaque
+
+  is_subset(inner, outer) and inner != outer
+}
+
+// No subgroup lies between `inner` and `outer`.
+spec fn is_maximal(group: Group, inner: Subset, outer: Subset) -> Bool {
+  opaque
+
+  is_proper_subset(inner, outer) and not any between: Subset {
+    is_subgroup(group, between)
+      and is_proper_subset(inner, between)
+      and is_proper_subset(between, outer)
+  }
+}
+
+// The largest proper subgroups of the one at `outer`.
+pub fn Lattice.maximal_in(self, outer: Size) -> List<Size> {
+  require outer < @subgroups.size
+  claim every inner in 0..@subgroups.size {
+    result.has(inner) == is_maximal(@group, @subgroups[inner].members, @subgroups[outer].members)
+  }
+
+  claim result.all_distinct(inner => inner)
+
+  @positions().filter(inner => @is_maximal_in(inner, outer))
+}
+
+pub fn Lattice.is_maximal_in(self, inner: Size, outer: Size) -> Bool {
+  require inner < @subgroups.size, outer < @subgroups.size
+  claim result == is_maximal(@group, @subgroups[inner].members, @subgroups[outer].members)
+
+  if not @is_below(inner, outer) { return false }
+  for between in 0..@subgroups.size {
+    invariant every at in 0..between {
+      not (is_proper_subset(@subgroups[inner].members, @subgroups[at].members)
+        and is_proper_subset(@subgroups[at].members, @subgroups[outer].members))
+    }
+
+    prove is_subgroup(@group, @subgroups[between].members)
+    if @is_below(inner, between) and @is_below(between, outer) { return false }
+  }
+
+  true
+}
+
+fn Lattice.is_below(self, inner: Size, outer: Size) -> Bool {
+  require inner < @subgroups.size, outer < @subgroups.size
+  claim result == is_proper_subset(@subgroups[inner].members, @subgroups[outer].members)
+
+  inner != outer and @subgroups[inner].members.is_within(@subgroups[outer].members)
+}

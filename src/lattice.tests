@@ -1,0 +1,28 @@
+import ./helpers { from_recipe, generated, images, modeled }
+import ./model
+
+test "S4's largest proper subgroups are A4, three D4s and four S3s" {
+  lattice = Lattice(generated("(12), (1234)").group)
+  sizes =
+    lattice.maximal_in(whole_group).map(inner => Int(lattice.subgroups[inner].members.count()))
+  expect sizes == [12, 8, 8, 8, 6, 6, 6, 6]
+}
+
+expect Lattice(generated("e").group).maximal_in(whole_group).is_empty()
+
+test "the subgroups, their generators and what's below each match the model" (
+  recipe: model.Recipe,
+) {
+  made = from_recipe(recipe)
+  lattice = Lattice(made.group)
+  elements = made.permutations.map(element => images(element))
+  expected = model.subgroups(elements)
+  listed = lattice.subgroups.map(subgroup => modeled(made, subgroup.members))
+  expect listed.sorted() == expected
+  expect listed.map(set => -set.size).is_sorted()
+  for at, subgroup in lattice.subgroups {
+    expect model.combinations(subgroup.generators.map(element => elements[element])) == listed[at]
+    expect lattice.maximal_in(at).map(inner => listed[inner]).sorted()
+      == model.maximal(expected, listed[at])
+  }
+}

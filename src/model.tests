@@ -84,3 +84,18 @@ pub fn maximal(all: [List<Images>], outer: [Images]) -> List<List<Images>> {
       and not all.any(other => is_inside(inner, other) and is_inside(other, outer))
   })
 }
+
+// Where a permutation sent p to q, its copy sends labels[p] to labels[q].
+pub fn relabeled(set: [Images], labels: Images) -> List<Images> {
+  set
+    .map(permutation => {
+      var renamed = from_swaps([])
+      for point, image in permutation { renamed[labels[point]] = labels[image] }
+      renamed
+    })
+    .sorted()
+}
+
+pub fn conjugates(group: [Images], set: [Images]) -> List<List<Images>> {
+  Set.of(group.map(labels => relabeled(set, labels))).keys().sorted()
+}

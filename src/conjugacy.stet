@@ -1,0 +1,118 @@
+// The copies of a subgroup that relabeling gives, and whether it's normal.
+import ./group { Element, Group, identity, max_order, regroup }
+import ./lattice { Lattice }
+import ./span { is_subgroup }
+import ./subset { Subset }
+
+// Relabeling the points of x by g gives g x g⁻¹.
+pub fn conjugate(group: Group, x: Element, g: Element) -> Element {
+  require x < group.order, g < group.order
+  claim result < group.order and group.product(result, g) == group.product(g, x)
+
+  proof regroup(group, group.product(g, x), group.inverse(g), g)
+  group.product(group.product(g, x), group.inverse(g))
+}
+
+// `image` is what relabeling by g makes of `set`.
+pub spec fn is_conjugate_by(group: Group, set: Subset, g: Element, image: Subset) -> Bool {
+  opaque
+
+  g < group.order and every y in 0..max_order {
+    image.has(y) == any x in 0..group.order { set.has(x) and conjugate(group, x, g) == y }
+  }
+}
+
+// The set has no conjugate but itself.
+pub spec fn is_own_only_conjugate(group: Group, set: Subset) -> Bool {
+  every g in 0..group.order { is_conjugate_by(group, set, g, set) }
+}
+
+fn conjugate_set(group: Group, set: Subset, g: Element) -> Subset {
+  require g < group.order
+  claim is_conjugate_by(group, set, g, result)
+
+  var image = Subset.empty()
+  for element in 0..group.order {
+    invariant every y in 0..max_order {
+      image.has(y) == any x in 0..element { set.has(x) and conjugate(group, x, g) == y }
+    }
+
+    if set.has(element) { image.add(conjugate(group, element, g)) }
+  }
+
+  image
+}
+
+pub fn is_normal(group: Group, set: Subset) -> Bool {
+  claim result == is_own_only_conjugate(group, set)
+
+  for g in 0..group.order {
+    invariant every earlier in 0..g { is_conjugate_by(group, set, earlier, set) }
+
+    image = conjugate_set(group, set, g)
+    proof conjugate_is_unique(group, set, g, image, set)
+    if image != set { return false }
+  }
+
+  true
+}
+
+proof fn conjugate_is_unique(group: Group, set: Subset, g: Element, a: Subset, b: Subset) {
+  claim if is_conjugate_by(group, set, g, a) and is_conjugate_by(group, set, g, b) { a == b } by {
+    subset.mutual_subsets_are_equal(a, b)
+  }
+}
+
+// A subgroup's position, and the simplest element that relabels the original into it.
+pub data Conjugate { position: Size, relabeling: Element }
+
+// The conjugates of the subgroup at `position`, starting with itself.
+pub fn conjugates(lattice: Lattice, position: Size) -> List<Conjugate> {
+  require position < lattice.subgroups.size
+  claim every listed in result {
+    leads_to(lattice, position, listed.relabeling, listed.position)
+  }
+
+  claim every g in 0..lattice.group.order {
+    any listed in result { leads_to(lattice, position, g, listed.position) }
+  }
+
+  claim result.all_distinct(listed => listed.position)
+
+  var found = List<Conjugate>()
+  for relabeling in 0..lattice.group.order {
+    invariant every listed in found {
+      leads_to(lattice, position, listed.relabeling, listed.position)
+    }
+
+    invariant every g in 0..relabeling {
+      any listed in found { leads_to(lattice, position, g, listed.position) }
+    }
+
+    invariant found.all_distinct(listed => listed.position)
+
+    image = conjugate_set(lattice.group, lattice.subgroups[position].members, relabeling)
+    at = lattice.subgroups.find_where(subgroup => subgroup.members == image)
+      else panic("a conjugate of a subgroup is a subgroup")
+    prove leads_to(lattice, position, relabeling, at)
+    if not found.any(listed => listed.position == at) {
+      found.push(Conjugate { position: at, relabeling })
+    }
+  }
+
+  found
+}
+
+// Relabeling by g turns the subgroup at `from` into the one at `to`.
+spec fn leads_to(lattice: Lattice, from: Size, g: Element, to: Size) -> Bool {
+  opaque
+
+  from < lattice.subgroups.size
+    and to < lattice.subgroups.size
+    and is_conjugate_by(
+      lattice.group,
+      lattice.subgroups[from].members,
+      g,
+      lattice.subgroups[to].members,
+    )
+}

@@ -99,3 +99,9 @@ pub fn relabeled(set: [Images], labels: Images) -> List<Images> {
 pub fn conjugates(group: [Images], set: [Images]) -> List<List<Images>> {
   Set.of(group.map(labels => relabeled(set, labels))).keys().sorted()
 }
+
+pub fn left_coset(g: Images, set: [Images]) -> List<Images> { set.map(h => combine(g, h)).sorted() }
+
+pub fn right_coset(set: [Images], g: Images) -> List<Images> {
+  set.map(h => combine(h, g)).sorted()
+}

@@ -1,14 +1,43 @@
 // A Session runs the view with no terminal.
+import extra/tui
 
-// Returns the text on the screen after these keys are typed.
-fn screen_after(keys: Str) -> Text {
-  var app = App.new(), session = ui.Session.new((40, 10))
-  session.send_keys(keys)
-  frame = session.render((edit provider) => with ui.View = edit provider { show(edit app) })
-  frame.text()
+const down = "\x1b[B"
+const escape = "\x1b"
+const s4 = "(1 2), (1 2 3 4)\r"
+
+fn frame_after(keys: Str, size: (Int, Int) = (80, 24)) -> tui.Frame {
+  var app = App.new(), session = ui.Session.new(size)
+  session.send_keys(keys, uses_alt: false)
+  session.render((edit provider) => with ui.View = edit provider { show(edit app) })
 }
 
-test "what's typed is read at Enter" {
-  expect screen_after("(12)(23)\r").contains("(1 2 3)")
-  expect screen_after("(1 1)\r").contains("repeats a point")
+// The text on the screen after these keys are typed, with one space between the words of a row.
+fn screen_after(keys: Str, size: (Int, Int) = (80, 24)) -> Text {
+  frame_after(keys, size).text().lines().map(line => line.words().list().join(" ")).join("\n")
+}
+
+test "typed permutations lead to their subgroups" {
+  screen = screen_after("(12), (123)\r")
+  expect screen.contains("G ≅ S3, order 6, generated by (1 2), (1 2 3)")
+  expect screen.contains("6 subgroups")
+  expect screen.contains("H2 3 C3 normal abelian cyclic maximal Sylow (1 2 3)")
+  expect screen.contains("H3 2 C2 abelian cyclic maximal Sylow (1 2)")
+  expect screen.contains("H6 1 C1 normal abelian cyclic e")
+}
+
+test "a refusal says why, and leaves the text to be mended" {
+  expect screen_after("(1 2\r").contains("to close the cycle")
+  expect screen_after("(1 2\r)\r").contains("G ≅ C2")
+  expect screen_after("(12), (123456)\r").contains("more than 120 elements")
+}
+
+test "each example is the group that its title says" {
+  example = each(start.Example.all)
+  screen = screen_after(down.repeat(Int(example) + 1) + "\r")
+  expect screen.contains("G ≅ {example.title.cut(',').0},")
+}
+
+test "the old group stays until a new one is accepted" {
+  expect screen_after("{s4}g(\r{escape}").contains("G ≅ S4")
+  expect screen_after("{s4}g, (4 5)\r").contains("G ≅ S5")
 }

@@ -29,10 +29,10 @@ fn main() {
   :started(child) = exec.start(program, options) else panic("it didn't start")
   terminal = Exec.stream(child, :input) else panic("it has no terminal")
   var screen = tui.Pane.new(80, 24, 0)
-  wait_for(terminal, edit screen, "Permutations")
-  terminal.add("(12)(23)\r".bytes)
-  wait_for(terminal, edit screen, "(1 2 3)")
-  terminal.add("\x1b".bytes)
+  wait_for(terminal, edit screen, "Small Group Explorer")
+  terminal.add("(12), (12345)\r".bytes)
+  wait_for(terminal, edit screen, "156 subgroups")
+  terminal.add("q".bytes)
 
   // Read to the end, since it can't end while the terminal's buffer is full.
   while tasks.limit_waits(10s, () => terminal.next()) is not none {}

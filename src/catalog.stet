@@ -1,0 +1,69 @@
+// A group that's ready to explore, with names for its elements and facts about each subgroup.
+import ./conjugacy { is_own_only_conjugate }
+import ./generate { generate }
+import ./group { Element }
+import ./lattice { Lattice }
+import ./notation
+import ./permutation { Permutation }
+import ./properties { Property, element_orders, properties_of }
+import ./structure { familiar_name }
+
+pub data Facts { order: Size, properties: List<Property>, familiar_name: Text? }
+
+pub type Catalog {
+  pub readonly name: Text,
+  // Where the group came from, such as "generated by (1 2), (1 2 3)".
+  pub readonly origin: Text,
+  pub readonly lattice: Lattice,
+  pub readonly element_names: List<Text>,
+  // These are in the same order as the lattice's subgroups.
+  pub readonly facts: List<Facts>,
+}
+  claim has_true_normal_labels(@lattice, @facts)
+
+spec fn has_true_normal_labels(lattice: Lattice, facts: [Facts]) -> Bool {
+  facts.size == lattice.subgroups.size and every at in 0..facts.size {
+    facts[at].properties.has(:normal)
+      == is_own_only_conjugate(lattice.group, lattice.subgroups[at].members)
+  }
+}
+
+pub fn Catalog.new(generators: [Permutation]) -> Catalog {
+  made = generate(generators)
+  lattice = Lattice(made.group)
+  facts = facts_of(lattice)
+  Catalog {
+    name: "G",
+    origin: "generated by " + generators.map(generator => notation.write(generator)).join(", "),
+    lattice,
+    element_names: made.permutations.map(permutation => notation.write(permutation)),
+    facts,
+  }
+}
+
+fn facts_of(lattice: Lattice) -> List<Facts> {
+  claim has_true_normal_labels(lattice, result)
+
+  lattice.positions().map(position => {
+    properties = properties_of(lattice, position)
+    orders = element_orders(lattice.group, lattice.subgroups[position].members)
+    name = familiar_name(orders, properties.has(:abelian))
+    Facts { order: orders.size, properties, familiar_name: name }
+  })
+}
+
+pub fn Catalog.subgroup_name(self, position: Size) -> Text { "H{position + 1}" }
+
+pub fn Catalog.names_of(self, elements: [Element]) -> List<Text> {
+  elements.map(element => @element_names[element])
+}
+
+// The trivial subgroup needs no generators, but a blank would look like a mistake.
+pub fn Catalog.generators_text(self, position: Size) -> Text {
+  generators = @lattice.subgroups[position].generators
+  if generators.is_empty() {
+    @element_names[group.identity]
+  } else {
+    @names_of(generators).join(", ")
+  }
+}

@@ -1,10 +1,35 @@
 // The program's state, and what the student can do to it. It knows nothing about the screen.
 import ./catalog { Catalog }
+import ./filter { Filter, Orders }
 import ./generate { TooLarge }
 import ./group { max_order }
 import ./notation { Mistake }
+import ./properties { Property }
 
-pub data ListPage { selected: Size = 0 }
+pub data ListPage {
+  filter: Filter = Filter {},
+  // A row among those that pass the filter.
+  selected: Size = 0,
+  // It's there while the student is typing a filter on size.
+  orders_draft: OrdersDraft? = none,
+}
+
+pub data OrdersDraft { text: Text = "", was_refused: Bool = false }
+
+pub fn ListPage.cycle_filter(edit self, property: Property) {
+  @filter.cycle(property)
+  @selected = 0
+}
+
+pub fn ListPage.clear_filter(edit self) { self = ListPage {} }
+
+pub fn ListPage.submit_orders(edit self) {
+  edit draft = @orders_draft else panic("no orders are being typed")
+  match Orders.read(draft.text) {
+    some(orders) => self = ListPage { filter: Filter { ..@filter, orders } }
+    none => draft.was_refused = true
+  }
+}
 
 pub type Page = list(ListPage)
 

@@ -1,14 +1,14 @@
 // A group that's ready to explore, with names for its elements and facts about each subgroup.
 import ./conjugacy { is_own_only_conjugate }
 import ./generate { generate }
-import ./group { Element }
+import ./group { Element, Order }
 import ./lattice { Lattice }
 import ./notation
 import ./permutation { Permutation }
 import ./properties { Property, element_orders, properties_of }
 import ./structure { familiar_name }
 
-pub data Facts { order: Size, properties: List<Property>, familiar_name: Text? }
+pub data Facts { order: Order, properties: List<Property>, familiar_name: Text? }
 
 pub type Catalog {
   pub readonly name: Text,

@@ -41,3 +41,36 @@ test "the old group stays until a new one is accepted" {
   expect screen_after("{s4}g(\r{escape}").contains("G ≅ S4")
   expect screen_after("{s4}g, (4 5)\r").contains("G ≅ S5")
 }
+
+test "a property's key requires it, then excludes it, and then ignores it" {
+  (key, label, count) = each(
+    ("n", "normal", 4),
+    ("a", "abelian", 21),
+    ("c", "cyclic", 17),
+    ("m", "maximal", 8),
+    ("s", "Sylow", 7),
+  )
+
+  once = screen_after(s4 + key)
+  expect once.contains("[{label}]") and once.contains(" {count} of 30 subgroups")
+  twice = screen_after(s4 + key.repeat(2))
+  expect twice.contains("[not {label}]") and twice.contains(" {30 - count} of 30 subgroups")
+  expect screen_after(s4 + key.repeat(3)).contains("╭ 30 subgroups")
+}
+
+test "filters on size and properties combine, and x clears them" {
+  expect screen_after("{s4}o4\r").contains(" 7 of 30")
+  expect screen_after("{s4}o4-8\r").contains(" 14 of 30")
+  expect screen_after("{s4}cco4\r").contains(" 4 of 30")
+  expect screen_after("{s4}o4\rccnn").contains(" 3 of 30")
+  expect screen_after("{s4}o4\rccnnx").contains("╭ 30 subgroups")
+}
+
+test "A4 has no subgroup of order 6" {
+  expect screen_after("(123), (234)\ro6\r").contains("No subgroup matches")
+}
+
+test "a size that's refused or canceled leaves the filter as it was" {
+  expect screen_after("{s4}o4\ronq\r").contains("isn't a number")
+  expect screen_after("{s4}o4\ronq\r{escape}") == screen_after("{s4}o4\r")
+}

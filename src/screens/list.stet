@@ -1,21 +1,84 @@
-// The screen that lists a group's subgroups.
+// The screen that lists a group's subgroups, and filters them.
 import extra/term_ui as ui
-import ../app { ListPage }
+import extra/tui
+import ../app { ListPage, OrdersDraft }
 import ../catalog { Catalog }
+import ../filter { Filter }
 import ../lattice { whole_group }
+import ../properties { Property }
 import ./widgets { Field, bold, headline }
 
 pub fn show(catalog: Catalog, edit page: ListPage) {
   ui.label("{headline(catalog, catalog.name, whole_group)}, {catalog.origin}", style: bold)
-  shown = catalog.lattice.positions()
-  ui.panel(shown.size.with_noun("subgroup", "subgroups"), () => {
-    columns = Field.all.map(field => field.column())
-    page.selected = ui.table_list(
-      "subgroups",
-      columns,
-      shown.size,
-      page.selected,
-      (row, column) => { Field.all[column].show(catalog, shown[row]) },
-    )
+  filter_bar(edit page)
+  shown = page.filter.matching(catalog)
+  total = catalog.facts.size.with_noun("subgroup", "subgroups")
+  ui.panel(
+    if page.filter == Filter {} { total } else { "{shown.size.with_commas()} of {total}" },
+    () => {
+      if shown.is_empty() {
+        ui.text("No subgroup matches. Press x to clear the filters.")
+      }
+
+      columns = Field.all.map(field => field.column())
+      page.selected = ui.table_list(
+        "subgroups",
+        columns,
+        shown.size,
+        page.selected,
+        (row, column) => { Field.all[column].show(catalog, shown[row]) },
+      )
+    },
+  )
+
+  if page.filter != Filter {} and ui.is_pressed(:char('x'), help: "clear") { page.clear_filter() }
+  orders_dialog(edit page)
+}
+
+table key_for(property: Property) -> Char {
+  :normal  => 'n'
+  :abelian => 'a'
+  :cyclic  => 'c'
+  :maximal => 'm'
+  :sylow   => 's'
+}
+
+fn filter_bar(edit page: ListPage) {
+  orders = page.filter.orders
+  var runs = filter_label('o', "order {orders.describe()}", is_on: orders != filter.Orders {})
+  if ui.is_pressed(:char('o')) { page.orders_draft = OrdersDraft {} }
+  for property in Property.all {
+    wanted = page.filter.wanted.get(property)
+    label = if wanted is some(false) { "not {property.label}" } else { "{property.label}" }
+    runs += filter_label(key_for(property), label, is_on: wanted is not none)
+    if ui.is_pressed(:char(key_for(property))) { page.cycle_filter(property) }
+  }
+
+  ui.styled_text(runs)
+}
+
+// The brackets show that a filter is on even where there's no color.
+fn filter_label(key: Char, label: Str, is_on: Bool) -> List<tui.Run> {
+  state = if is_on {
+    tui.Run { text: "[{label}]  ", style: ui.theme().focus }
+  } else {
+    tui.Run { text: "{label}  ", style: ui.theme().muted }
+  }
+
+  [tui.Run { text: "{key} ", style: bold }, state]
+}
+
+fn orders_dialog(edit page: ListPage) {
+  if page.orders_draft is none { return }
+  ui.dialog("orders", "How many elements?", () => {
+    edit draft = page.orders_draft else return
+    ui.text("Type 6, 4-12, 4- or -12, or nothing for any.")
+    is_entered = ui.text_input("orders", edit draft.text)
+    if draft.was_refused {
+      ui.text("That isn't a number or a rising range.", style: ui.theme().error)
+    }
+
+    if is_entered { page.submit_orders() }
+    if ui.is_pressed(:escape, help: "cancel") { page.orders_draft = none }
   })
 }

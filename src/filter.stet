@@ -1,0 +1,69 @@
+// Narrows the list of subgroups by size and properties.
+import ./catalog { Catalog, Facts }
+import ./properties { Property }
+
+// Both ends are included. With no `most`, there's no upper limit.
+pub data Orders { least: Int = 1, most: Int? = none }
+
+// Reads "6", "4-12", "4-" or "-12". A blank allows any order.
+pub fn Orders.read(text: Str) -> Orders? {
+  (first, second) = text.cut('-')
+  last = second else first
+  var orders = Orders {}
+  if not first.is_blank() { orders.least = try first.trim().to_int() }
+  if not last.is_blank() { orders.most = try last.trim().to_int() }
+  if orders.most is some(most) and most < orders.least { return none }
+  orders
+}
+
+pub fn Orders.describe(self) -> Text {
+  match @most {
+    none if @least <= 1 => "any"
+    none => "{@least} or more"
+    some(most) if most == @least => "{most}"
+    some(most) => "{@least}-{most}"
+  }
+}
+
+// `wanted` says whether a subgroup must have a property or lack it. Those it leaves out don't
+// matter.
+pub data Filter { orders: Orders = Orders {}, wanted: Map<Property, Bool> = Map() }
+
+// Goes from ignoring the property to requiring it, then to excluding it, and back.
+pub fn Filter.cycle(edit self, property: Property) {
+  match @wanted.get(property) {
+    none => @wanted[property] = true
+    some(true) => @wanted[property] = false
+    some(false) => _ = @wanted.swap_remove(property)
+  }
+}
+
+// The positions of the subgroups that pass.
+pub fn Filter.matching(self, catalog: Catalog) -> List<Size> {
+  claim every at in 0..catalog.facts.size {
+    result.has(at) == is_asked_for(self, catalog.facts[at])
+  }
+
+  claim result.all_distinct(at => at)
+
+  // Nothing is hidden until the student asks.
+  claim if self == Filter {} {
+    every at in 0..catalog.lattice.subgroups.size { result.has(at) }
+  }
+
+  catalog.lattice.positions().filter(at => @accepts(catalog.facts[at]))
+}
+
+spec fn is_asked_for(filter: Filter, facts: Facts) -> Bool {
+  facts.order >= filter.orders.least
+    and (if filter.orders.most is some(most) { facts.order <= most })
+    and every property, is_wanted in filter.wanted { facts.properties.has(property) == is_wanted }
+}
+
+fn Filter.accepts(self, facts: Facts) -> Bool {
+  claim result == is_asked_for(self, facts)
+
+  if facts.order < @orders.least { return false }
+  if @orders.most is some(most) and facts.order > most { return false }
+  @wanted.all((property, is_wanted) => facts.properties.has(property) == is_wanted)
+}

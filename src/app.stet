@@ -1,5 +1,6 @@
 // The program's state, and what the student can do to it. It knows nothing about the screen.
 import ./catalog { Catalog }
+import ./conjugacy { Conjugate, conjugates }
 import ./filter { Filter, Orders }
 import ./generate { TooLarge }
 import ./group { max_order }
@@ -31,7 +32,22 @@ pub fn ListPage.submit_orders(edit self) {
   }
 }
 
-pub type Page = list(ListPage)
+pub type Pane = maximal | conjugates
+
+pub data SubgroupPage {
+  position: Size,
+  maximal: List<Size>,
+  conjugates: List<Conjugate>,
+  selected_maximal: Size = 0,
+  selected_conjugate: Size = 0,
+  // The list that the student left by, which gets the focus when she comes back.
+  pane: Pane = :maximal,
+}
+
+pub type Page = list(ListPage) | subgroup(SubgroupPage)
+
+// Where a page can lead. Each case holds the position of a subgroup in the current catalog.
+pub type Link = subgroup(Size)
 
 // The state is copied for every key, so visits share their catalog.
 pub data Visit { catalog: Frozen<Catalog>, page: Page }
@@ -61,6 +77,28 @@ pub fn App.submit(edit self) {
 
   @trail = [Visit { catalog: Frozen.of(catalog), page: :list(ListPage {}) }]
   @resume()
+}
+
+pub fn App.follow(edit self, link: Link) {
+  @trail.push(destination(@trail[@trail.size - 1].catalog, link))
+}
+
+fn destination(catalog: Frozen<Catalog>, link: Link) -> Visit {
+  match link {
+    :subgroup(position) => {
+      maximal = catalog.lattice.maximal_in(position)
+      page = SubgroupPage { position, maximal, conjugates: conjugates(catalog.lattice, position) }
+      Visit { catalog, page: :subgroup(page) }
+    }
+  }
+}
+
+pub fn App.can_go_back(self) -> Bool { @trail.size > 1 }
+
+pub fn App.go_back(edit self) {
+  require @can_go_back()
+
+  @trail.truncate(@trail.size - 1)
 }
 
 pub fn App.choose_group(edit self) { @is_choosing_group = true }

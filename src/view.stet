@@ -1,8 +1,9 @@
 // Chooses the screen to show, and handles the keys that work on every page.
 import extra/term_ui as ui
-import ./app { App }
+import ./app { App, Visit }
 import ./screens/list
 import ./screens/start
+import ./screens/subgroup
 
 pub fn show(edit app: App) {
   if app.is_choosing_group { start.show(edit app) } else { show_page(edit app) }
@@ -10,12 +11,38 @@ pub fn show(edit app: App) {
 }
 
 fn show_page(edit app: App) {
-  edit visit = app.trail[app.trail.size - 1]
-  catalog = visit.catalog.value
-  match edit visit.page {
-    :list(page) => list.show(catalog, edit page)
+  trail_line(app.trail)
+
+  // Each page of the trail is a component of its own, so that none inherits another's scrolling.
+  ui.component("page {app.trail.size}", () => {
+    edit visit = app.trail[app.trail.size - 1]
+    catalog = visit.catalog.value
+    chosen = match edit visit.page {
+      :list(page) => list.show(catalog, edit page)
+      :subgroup(page) => subgroup.show(catalog, edit page)
+    }
+
+    if chosen is some(link) { app.follow(link) }
+  })
+
+  if app.can_go_back() and (ui.is_pressed(:escape, help: "back") or ui.is_pressed(:backspace)) {
+    app.go_back()
   }
 
-  if ui.is_pressed(:char('g'), help: "new group") { app.choose_group() }
+  if ui.is_pressed(:char('g'), help: "group") { app.choose_group() }
   if ui.is_pressed(:char('q'), help: "quit") { ui.quit() }
+}
+
+// Shows how the student got here. If that's too long, it keeps the end.
+fn trail_line(trail: [Visit]) {
+  text = trail
+    .map(visit => match visit.page {
+      :list(_) => visit.catalog.name
+      :subgroup(page) => visit.catalog.subgroup_name(page.position)
+    })
+    .join(" › ")
+
+  ui.with_size(height: :fixed(1), (columns, _) => {
+    ui.label(text, style: ui.theme().focus, first_column: max(text.char_count() - columns, 0))
+  })
 }

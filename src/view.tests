@@ -74,3 +74,39 @@ test "a size that's refused or canceled leaves the filter as it was" {
   expect screen_after("{s4}o4\ronq\r").contains("isn't a number")
   expect screen_after("{s4}o4\ronq\r{escape}") == screen_after("{s4}o4\r")
 }
+
+test "an opened subgroup shows its elements, largest proper subgroups and conjugates" {
+  screen = screen_after("{s4}o6\r\r")
+  expect screen.contains("H6 ≅ S3, order 6, index 4 in G")
+  expect screen.contains("maximal (not normal")
+  expect screen.contains("Generated by (1 2), (1 3)\n")
+  expect screen.contains(
+    "order 1: e │\n│order 2: (1 2), (1 3), (2 3) │\n│order 3: (1 2 3), (1 3 2) │"
+  )
+  expect screen.contains("4 largest proper subgroups") and screen.contains("3 C3 (1 2 3)")
+  expect screen.contains("4 conjugates") and screen.contains("H7 (3 4) (1 2), (1 4)")
+}
+
+test "Enter descends as far as the trivial subgroup" {
+  screen = screen_after(s4 + "\r".repeat(9))
+  expect screen.starts_with("G › H1 › H2 › H13 › H27 › H30\n")
+  expect screen.contains("0 largest proper subgroups")
+    and screen.contains("No conjugate but itself")
+}
+
+test "going back restores the filter, the focus and the selection" {
+  keys = each("{s4}o8\r{down}", "{s4}o8\r\r{down}", "{s4}o8\r\r\t{down}")
+  before = frame_after(keys)
+  expect frame_after("{keys}\r").text() != before.text()
+  after = frame_after("{keys}\r{each(escape, "\x7f")}")
+  expect after.text() == before.text() and ui.highlighted_text(after) == ui.highlighted_text(before)
+}
+
+test "Enter opens nothing when no subgroup matches" {
+  expect screen_after("{s4}o5\r\r").contains("No subgroup matches")
+}
+
+test "all of a large subgroup's elements can be scrolled to" {
+  expect not screen_after("(12), (12345)\r\r").contains("(1 5 4)(2 3)")
+  expect screen_after("(12), (12345)\r\r\t\t" + down.repeat(30)).contains("(1 5 4)(2 3)")
+}

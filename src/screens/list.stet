@@ -1,14 +1,14 @@
 // The screen that lists a group's subgroups, and filters them.
 import extra/term_ui as ui
 import extra/tui
-import ../app { ListPage, OrdersDraft }
+import ../app { Link, ListPage, OrdersDraft }
 import ../catalog { Catalog }
 import ../filter { Filter }
 import ../lattice { whole_group }
 import ../properties { Property }
 import ./widgets { Field, bold, headline }
 
-pub fn show(catalog: Catalog, edit page: ListPage) {
+pub fn show(catalog: Catalog, edit page: ListPage) -> Link? {
   ui.label("{headline(catalog, catalog.name, whole_group)}, {catalog.origin}", style: bold)
   filter_bar(edit page)
   shown = page.filter.matching(catalog)
@@ -20,7 +20,7 @@ pub fn show(catalog: Catalog, edit page: ListPage) {
         ui.text("No subgroup matches. Press x to clear the filters.")
       }
 
-      columns = Field.all.map(field => field.column())
+      columns = Field.all.map(field => field.column(catalog, shown))
       page.selected = ui.table_list(
         "subgroups",
         columns,
@@ -31,8 +31,10 @@ pub fn show(catalog: Catalog, edit page: ListPage) {
     },
   )
 
+  is_opened = not shown.is_empty() and ui.is_pressed(:enter, help: "open")
   if page.filter != Filter {} and ui.is_pressed(:char('x'), help: "clear") { page.clear_filter() }
   orders_dialog(edit page)
+  if is_opened { :subgroup(shown[page.selected]) } else { none }
 }
 
 table key_for(property: Property) -> Char {

@@ -17,23 +17,33 @@ pub fn property_labels(catalog: Catalog, position: Size) -> Text {
 }
 
 // A column in a table of subgroups.
-pub table Field | title: Str   | width: ui.Length {
-  id            | "Name"       | :fit
-  order         | "Order"      | :fit
-  kind          | "Type"       | :fit
-  properties    | "Properties" | :fit
-  generators    | "Generators" | :fill
+pub table Field | title: Str {
+  id            | "Name"
+  order         | "Order"
+  kind          | "Type"
+  properties    | "Properties"
+  generators    | "Generators"
 }
 
-pub fn Field.column(self) -> ui.TableColumn { ui.TableColumn { title: @title, width: @width } }
+// The width goes by all the rows. With `:fit`, it would change as they're scrolled into view.
+pub fn Field.column(self, catalog: Catalog, rows: [Size]) -> ui.TableColumn {
+  if self is :generators { return ui.TableColumn { title: @title, width: :fill } }
+  var widest = @title.size
+  for position in rows { widest = max(widest, @cell(catalog, position).char_count()) }
+  ui.TableColumn { title: @title, width: :fixed(widest) }
+}
 
 pub fn Field.show(self, catalog: Catalog, position: Size) {
-  facts = catalog.facts[position]
+  style = if self is :id { bold } else { tui.Style {} }
+  ui.label(@cell(catalog, position), style, if self is :order { :right } else { :left })
+}
+
+fn Field.cell(self, catalog: Catalog, position: Size) -> Text {
   match self {
-    :id => ui.label(catalog.subgroup_name(position), style: bold)
-    :order => ui.label("{facts.order}", align: :right)
-    :kind => ui.label(facts.familiar_name else "")
-    :properties => ui.label(property_labels(catalog, position))
-    :generators => ui.label(catalog.generators_text(position))
+    :id => catalog.subgroup_name(position)
+    :order => "{catalog.facts[position].order}"
+    :kind => catalog.facts[position].familiar_name else ""
+    :properties => property_labels(catalog, position)
+    :generators => catalog.generators_text(position)
   }
 }

@@ -1,0 +1,99 @@
+// The screen for one subgroup, with its elements, largest proper subgroups and conjugates.
+import extra/term_ui as ui
+import ../app { Link, Pane, SubgroupPage }
+import ../catalog { Catalog }
+import ./elements { Section }
+import ./widgets { Field, bold, headline, property_labels }
+
+pub fn show(catalog: Catalog, edit page: SubgroupPage) -> Link? {
+  summary(catalog, page.position)
+  elements.panel("elements", "Elements", by_order(catalog, page.position))
+
+  var link: Link? = none
+  ui.row(() => {
+    if maximal_panel(catalog, edit page) {
+      page.pane = :maximal
+      link = :subgroup(page.maximal[page.selected_maximal])
+    }
+
+    if conjugates_panel(catalog, edit page) {
+      page.pane = :conjugates
+      chosen = page.conjugates[page.selected_conjugate].position
+      if chosen != page.position { link = :subgroup(chosen) }
+    }
+  })
+
+  ui.autofocus(page.pane.name)
+  link
+}
+
+fn summary(catalog: Catalog, position: Size) {
+  index = catalog.lattice.group.order / catalog.facts[position].order
+  name = catalog.subgroup_name(position)
+  ui.text("{headline(catalog, name, position)}, index {index} in {catalog.name}", style: bold)
+  labels = property_labels(catalog, position)
+  is_normal = catalog.facts[position].properties.has(:normal)
+  ui.text(if is_normal { labels } else { "{labels} (not normal, so it has no quotient)".trim() })
+  ui.text("Generated by {catalog.generators_text(position)}")
+}
+
+fn by_order(catalog: Catalog, position: Size) -> List<Section> {
+  group = catalog.lattice.group
+  members = catalog.lattice.subgroups[position].members.list().sorted_by(a => group.order_of(a))
+  members.group_by(a => group.order_of(a)).map((order, alike) => {
+    Section { heading: "order {order}:", names: catalog.names_of(alike) }
+  })
+}
+
+// Returns true when the student opens the selected subgroup.
+fn maximal_panel(catalog: Catalog, edit page: SubgroupPage) -> Bool {
+  var is_opened = false
+  count = page.maximal.size
+  ui.panel(count.with_noun("largest proper subgroup", "largest proper subgroups"), () => {
+    fields: List<Field> = [:id, :order, :kind, :generators]
+    columns = fields.map(field => field.column(catalog, page.maximal))
+    page.selected_maximal = ui.table_list(
+      Pane.maximal.name,
+      columns,
+      count,
+      page.selected_maximal,
+      (row, column) => fields[column].show(catalog, page.maximal[row]),
+    )
+    is_opened = count > 0 and ui.is_pressed(:enter, help: "open")
+    if ui.is_pressed(:tab, help: "next") { ui.focus(Pane.conjugates.name) }
+  })
+
+  is_opened
+}
+
+// Returns true when the student opens the selected conjugate.
+fn conjugates_panel(catalog: Catalog, edit page: SubgroupPage) -> Bool {
+  var is_opened = false
+  count = page.conjugates.size
+  ui.panel(if count == 1 { "No conjugate but itself" } else { "{count} conjugates" }, () => {
+    rows = page.conjugates.map(conjugate => conjugate.position)
+    relabelings = catalog.names_of(page.conjugates.map(conjugate => conjugate.relabeling))
+    widest = relabelings.map(name => name.size).max() else 0
+    columns = [
+      Field.id.column(catalog, rows),
+      ui.TableColumn { title: "By", width: :fixed(widest + 1) },
+      Field.generators.column(catalog, rows),
+    ]
+    page.selected_conjugate = ui.table_list(
+      Pane.conjugates.name,
+      columns,
+      count,
+      page.selected_conjugate,
+      (row, column) => match column {
+        0 => Field.id.show(catalog, rows[row])
+        1 => ui.label(relabelings[row], style: ui.theme().muted)
+        else => Field.generators.show(catalog, rows[row])
+      },
+    )
+
+    is_opened = ui.is_pressed(:enter, help: "open")
+    if ui.is_pressed(:tab, help: "next") { ui.focus("elements") }
+  })
+
+  is_opened
+}

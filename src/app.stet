@@ -1,6 +1,7 @@
 // The program's state, and what the student can do to it. It knows nothing about the screen.
 import ./catalog { Catalog }
 import ./conjugacy { Conjugate, conjugates }
+import ./cosets { Coset, cosets_of }
 import ./filter { Filter, Orders }
 import ./generate { TooLarge }
 import ./group { max_order }
@@ -44,10 +45,12 @@ pub data SubgroupPage {
   pane: Pane = :maximal,
 }
 
-pub type Page = list(ListPage) | subgroup(SubgroupPage)
+pub data CosetsPage { position: Size, left: List<Coset>, right: List<Coset> }
+
+pub type Page = list(ListPage) | subgroup(SubgroupPage) | cosets(CosetsPage)
 
 // Where a page can lead. Each case holds the position of a subgroup in the current catalog.
-pub type Link = subgroup(Size)
+pub type Link = subgroup(Size) | cosets(Size)
 
 // The state is copied for every key, so visits share their catalog.
 pub data Visit { catalog: Frozen<Catalog>, page: Page }
@@ -89,6 +92,12 @@ fn destination(catalog: Frozen<Catalog>, link: Link) -> Visit {
       maximal = catalog.lattice.maximal_in(position)
       page = SubgroupPage { position, maximal, conjugates: conjugates(catalog.lattice, position) }
       Visit { catalog, page: :subgroup(page) }
+    }
+    :cosets(position) => {
+      members = catalog.lattice.subgroups[position].members
+      left = cosets_of(catalog.lattice.group, members, :left)
+      right = cosets_of(catalog.lattice.group, members, :right)
+      Visit { catalog, page: :cosets(CosetsPage { position, left, right }) }
     }
   }
 }

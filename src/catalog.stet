@@ -1,5 +1,6 @@
 // A group that's ready to explore, with names for its elements and facts about each subgroup.
 import ./conjugacy { is_own_only_conjugate }
+import ./cosets { Coset, Side }
 import ./generate { generate }
 import ./group { Element, Order }
 import ./lattice { Lattice }
@@ -53,6 +54,13 @@ fn facts_of(lattice: Lattice) -> List<Facts> {
 }
 
 pub fn Catalog.subgroup_name(self, position: Size) -> Text { "H{position + 1}" }
+
+pub fn Catalog.coset_name(self, position: Size, side: Side, coset: Coset) -> Text {
+  match side {
+    :left => @element_names[coset.representative] + @subgroup_name(position)
+    :right => @subgroup_name(position) + @element_names[coset.representative]
+  }
+}
 
 pub fn Catalog.names_of(self, elements: [Element]) -> List<Text> {
   elements.map(element => @element_names[element])

@@ -1,6 +1,7 @@
 // Chooses the screen to show, and handles the keys that work on every page.
 import extra/term_ui as ui
 import ./app { App, Visit }
+import ./screens/cosets
 import ./screens/list
 import ./screens/start
 import ./screens/subgroup
@@ -20,6 +21,10 @@ fn show_page(edit app: App) {
     chosen = match edit visit.page {
       :list(page) => list.show(catalog, edit page)
       :subgroup(page) => subgroup.show(catalog, edit page)
+      :cosets(page) => {
+        cosets.show(catalog, page)
+        none
+      }
     }
 
     if chosen is some(link) { app.follow(link) }
@@ -39,6 +44,7 @@ fn trail_line(trail: [Visit]) {
     .map(visit => match visit.page {
       :list(_) => visit.catalog.name
       :subgroup(page) => visit.catalog.subgroup_name(page.position)
+      :cosets(_) => "cosets"
     })
     .join(" › ")
 

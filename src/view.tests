@@ -2,6 +2,7 @@
 import extra/tui
 
 const down = "\x1b[B"
+const end = "\x1b[F"
 const escape = "\x1b"
 const s4 = "(1 2), (1 2 3 4)\r"
 
@@ -109,4 +110,23 @@ test "Enter opens nothing when no subgroup matches" {
 test "all of a large subgroup's elements can be scrolled to" {
   expect not screen_after("(12), (12345)\r\r").contains("(1 5 4)(2 3)")
   expect screen_after("(12), (12345)\r\r\t\t" + down.repeat(30)).contains("(1 5 4)(2 3)")
+}
+
+test "the cosets that differ between the sides are marked" {
+  screen = screen_after("(12), (123)\ro2\r\rc")
+  expect screen.contains("H3 splits G into 3 cosets of 2 elements\nH3 isn't normal")
+  expect screen.contains("│eH3: e, (1 2) ││H3e: e, (1 2) │")
+  expect screen.contains("│(1 3)H3*: (1 3), (1 2 3) ││H3(1 3)*: (1 3), (1 3 2) │")
+  expect screen.contains("│(2 3)H3*: (2 3), (1 3 2) ││H3(2 3)*: (2 3), (1 2 3) │")
+}
+
+test "a normal subgroup has the same cosets on both sides" {
+  screen = screen_after("(12), (123)\ro3\r\rc")
+  expect screen.contains("as H2 is normal") and not screen.contains("*")
+}
+
+test "each side's cosets scroll to the last one" {
+  keys = "(12), (12345)\ro1\r\rc"
+  expect screen_after("{keys}{end}").contains("(1 5 4 3 2)H156:")
+  expect screen_after("{keys}\t{end}").contains("H156(1 5 4 3 2):")
 }

@@ -24,6 +24,7 @@ pub fn show(catalog: Catalog, edit page: SubgroupPage) -> Link? {
   })
 
   ui.autofocus(page.pane.name)
+  if ui.is_pressed(:char('c'), help: "cosets") { link = :cosets(page.position) }
   link
 }
 

@@ -1,0 +1,52 @@
+// The screen that sets a subgroup's left cosets beside its right ones.
+import extra/term_ui as ui
+import ../app { CosetsPage }
+import ../catalog { Catalog }
+import ../cosets { Coset, Side }
+import ./elements { Section }
+import ./widgets { bold }
+
+pub fn show(catalog: Catalog, page: CosetsPage) {
+  name = catalog.subgroup_name(page.position)
+  count = page.left.size.with_noun("coset", "cosets")
+  size = catalog.facts[page.position].order.with_noun("element", "elements")
+  ui.text("{name} splits {catalog.name} into {count} of {size}", style: bold)
+  ui.text(
+    if page.left == page.right {
+      "The left and right cosets are the same, as {name} is normal."
+    } else {
+      "{name} isn't normal. A * marks each coset that the other side doesn't have."
+    }
+  )
+
+  ui.row(() => {
+    elements.panel(
+      "left",
+      "Left cosets",
+      sections(catalog, page.position, :left, page.left, page.right),
+    )
+    elements.panel(
+      "right",
+      "Right cosets",
+      sections(catalog, page.position, :right, page.right, page.left),
+    )
+  })
+
+  if ui.is_pressed(:tab, help: "next") {
+    ui.focus(if ui.has_focus("left") { "right" } else { "left" })
+  }
+}
+
+fn sections(
+  catalog: Catalog,
+  position: Size,
+  side: Side,
+  cosets: [Coset],
+  others: [Coset],
+) -> List<Section> {
+  cosets.map(coset => {
+    name = catalog.coset_name(position, side, coset)
+    mark = if others.any(other => other.members == coset.members) { "" } else { "*" }
+    Section { heading: "{name}{mark}:", names: catalog.names_of(coset.members.list()) }
+  })
+}

@@ -50,7 +50,7 @@ pub data CosetsPage { position: Size, left: List<Coset>, right: List<Coset> }
 pub type Page = list(ListPage) | subgroup(SubgroupPage) | cosets(CosetsPage)
 
 // Where a page can lead. Each case holds the position of a subgroup in the current catalog.
-pub type Link = subgroup(Size) | cosets(Size)
+pub type Link = subgroup(Size) | cosets(Size) | quotient(Size)
 
 // The state is copied for every key, so visits share their catalog.
 pub data Visit { catalog: Frozen<Catalog>, page: Page }
@@ -78,8 +78,12 @@ pub fn App.submit(edit self) {
     return
   }
 
-  @trail = [Visit { catalog: Frozen.of(catalog), page: :list(ListPage {}) }]
+  @trail = [first_visit(catalog)]
   @resume()
+}
+
+fn first_visit(take catalog: Catalog) -> Visit {
+  Visit { catalog: Frozen.of(catalog), page: :list(ListPage {}) }
 }
 
 pub fn App.follow(edit self, link: Link) {
@@ -99,6 +103,9 @@ fn destination(catalog: Frozen<Catalog>, link: Link) -> Visit {
       right = cosets_of(catalog.lattice.group, members, :right)
       Visit { catalog, page: :cosets(CosetsPage { position, left, right }) }
     }
+    :quotient(position) => first_visit(
+      catalog.quotient(position) else panic("only a normal subgroup links to a quotient")
+    )
   }
 }
 

@@ -7,6 +7,7 @@ import ./lattice { Lattice }
 import ./notation
 import ./permutation { Permutation }
 import ./properties { Property, element_orders, properties_of }
+import ./quotient { quotient }
 import ./structure { familiar_name }
 
 pub data Facts { order: Order, properties: List<Property>, familiar_name: Text? }
@@ -17,6 +18,10 @@ pub type Catalog {
   pub readonly origin: Text,
   pub readonly lattice: Lattice,
   pub readonly element_names: List<Text>,
+  // In a quotient, the names of the members of each element, which is a coset.
+  pub readonly element_members: List<List<Text>>? = none,
+  // How many quotients were taken to get here.
+  depth: Size = 0,
   // These are in the same order as the lattice's subgroups.
   pub readonly facts: List<Facts>,
 }
@@ -42,6 +47,26 @@ pub fn Catalog.new(generators: [Permutation]) -> Catalog {
   }
 }
 
+// The quotient by the subgroup at `position`, or none if that isn't normal.
+pub fn Catalog.quotient(self, position: Size) -> Catalog? {
+  require position < @facts.size
+  claim (result is not none) == @facts[position].properties.has(:normal)
+
+  made = try quotient(@lattice.group, @lattice.subgroups[position].members)
+  lattice = Lattice(made.group)
+  facts = facts_of(lattice)
+  divisor = @subgroup_name(position)
+  Catalog {
+    name: if @depth == 0 { "{@name}/{divisor}" } else { "({@name})/{divisor}" },
+    origin: "made of the cosets of {divisor} in {@name}",
+    lattice,
+    element_names: made.cosets.map(coset => @coset_name(position, :left, coset)),
+    element_members: made.cosets.map(coset => @names_of(coset.members.list())),
+    depth: @depth + 1,
+    facts,
+  }
+}
+
 fn facts_of(lattice: Lattice) -> List<Facts> {
   claim has_true_normal_labels(lattice, result)
 
@@ -53,7 +78,11 @@ fn facts_of(lattice: Lattice) -> List<Facts> {
   })
 }
 
-pub fn Catalog.subgroup_name(self, position: Size) -> Text { "H{position + 1}" }
+// A quotient uses the next letter, so that its subgroups aren't mistaken for its parent's.
+pub fn Catalog.subgroup_name(self, position: Size) -> Text {
+  letters = "HJLMN"  // There's no K, since K4 usually means the Klein group.
+  "{Char(letters[@depth % letters.size])}{position + 1}"
+}
 
 pub fn Catalog.coset_name(self, position: Size, side: Side, coset: Coset) -> Text {
   match side {

@@ -130,3 +130,30 @@ test "each side's cosets scroll to the last one" {
   expect screen_after("{keys}{end}").contains("(1 5 4 3 2)H156:")
   expect screen_after("{keys}\t{end}").contains("H156(1 5 4 3 2):")
 }
+
+test "of S4's subgroups, just the four with no other conjugate offer a quotient" {
+  number = each(1..=30)
+  is_normal = [1, 2, 13, 30].has(number)
+  opened = s4 + down.repeat(number - 1) + "\r"
+  expect screen_after(opened).contains("No conjugate but itself") == is_normal
+  expect screen_after(opened).contains("not normal") == not is_normal
+
+  keys = opened + each("", "c")
+  expect screen_after(keys).contains("/ quotient") == is_normal
+  expect screen_after("{keys}/").contains("G/H{number} ≅") == is_normal
+}
+
+test "a quotient is explored like any group, and its elements are cosets" {
+  keys = "{s4}no4\r\r/"
+  expect screen_after(keys).contains("G/H13 ≅ S3, order 6, made of the cosets of H13 in G")
+  expect screen_after(keys).contains("╭ 6 subgroups")
+
+  swap = screen_after("{keys}o2\r\r")
+  expect swap.contains("Generated by (1 2)H13\n") and swap.contains("3 conjugates")
+  expect swap.contains("(1 2)H13, order 2: (1 2), (3 4), (1 3 2 4), (1 4 2 3) │")
+  expect screen_after("{keys}o3\r\r/").contains("(G/H13)/J2 ≅ C2")
+}
+
+test "Q8 over its center is C2×C2, though it has no such subgroup" {
+  expect screen_after("(1234)(5678), (1537)(2846)\ro2\r\r/").contains("G/H5 ≅ C2×C2")
+}

@@ -1,12 +1,12 @@
 // The screen that sets a subgroup's left cosets beside its right ones.
 import extra/term_ui as ui
-import ../app { CosetsPage }
+import ../app { CosetsPage, Link }
 import ../catalog { Catalog }
 import ../cosets { Coset, Side }
 import ./elements { Section }
-import ./widgets { bold }
+import ./widgets { bold, is_quotient_pressed }
 
-pub fn show(catalog: Catalog, page: CosetsPage) {
+pub fn show(catalog: Catalog, page: CosetsPage) -> Link? {
   name = catalog.subgroup_name(page.position)
   count = page.left.size.with_noun("coset", "cosets")
   size = catalog.facts[page.position].order.with_noun("element", "elements")
@@ -35,6 +35,8 @@ pub fn show(catalog: Catalog, page: CosetsPage) {
   if ui.is_pressed(:tab, help: "next") {
     ui.focus(if ui.has_focus("left") { "right" } else { "left" })
   }
+
+  if is_quotient_pressed(catalog, page.position) { :quotient(page.position) } else { none }
 }
 
 fn sections(

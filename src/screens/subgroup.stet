@@ -3,11 +3,11 @@ import extra/term_ui as ui
 import ../app { Link, Pane, SubgroupPage }
 import ../catalog { Catalog }
 import ./elements { Section }
-import ./widgets { Field, bold, headline, property_labels }
+import ./widgets { Field, bold, headline, is_quotient_pressed, property_labels }
 
 pub fn show(catalog: Catalog, edit page: SubgroupPage) -> Link? {
   summary(catalog, page.position)
-  elements.panel("elements", "Elements", by_order(catalog, page.position))
+  elements.panel("elements", "Elements", element_sections(catalog, page.position))
 
   var link: Link? = none
   ui.row(() => {
@@ -25,6 +25,7 @@ pub fn show(catalog: Catalog, edit page: SubgroupPage) -> Link? {
 
   ui.autofocus(page.pane.name)
   if ui.is_pressed(:char('c'), help: "cosets") { link = :cosets(page.position) }
+  if is_quotient_pressed(catalog, page.position) { link = :quotient(page.position) }
   link
 }
 
@@ -38,9 +39,19 @@ fn summary(catalog: Catalog, position: Size) {
   ui.text("Generated by {catalog.generators_text(position)}")
 }
 
-fn by_order(catalog: Catalog, position: Size) -> List<Section> {
+// Permutations are grouped by their order. In a quotient, each coset has a section for its members.
+fn element_sections(catalog: Catalog, position: Size) -> List<Section> {
   group = catalog.lattice.group
   members = catalog.lattice.subgroups[position].members.list().sorted_by(a => group.order_of(a))
+  if catalog.element_members is some(cosets) {
+    return members.map(a => {
+      Section {
+        heading: "{catalog.element_names[a]}, order {group.order_of(a)}:",
+        names: cosets[a],
+      }
+    })
+  }
+
   members.group_by(a => group.order_of(a)).map((order, alike) => {
     Section { heading: "order {order}:", names: catalog.names_of(alike) }
   })

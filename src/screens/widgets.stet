@@ -16,6 +16,11 @@ pub fn property_labels(catalog: Catalog, position: Size) -> Text {
   catalog.facts[position].properties.map(property => property.label).join(" ")
 }
 
+// Only a normal subgroup offers this key.
+pub fn is_quotient_pressed(catalog: Catalog, position: Size) -> Bool {
+  catalog.facts[position].properties.has(:normal) and ui.is_pressed(:char('/'), help: "quotient")
+}
+
 // A column in a table of subgroups.
 pub table Field | title: Str {
   id            | "Name"

@@ -61,6 +61,7 @@ pub type App {
   // Why the last permutations were refused.
   pub readonly problem: Text? = none,
   pub readonly is_choosing_group: Bool = true,
+  pub shows_help: Bool = false,
   // The pages that led to the current one, which is last.
   pub trail: List<Visit> = [],
 }

@@ -2,6 +2,7 @@
 import extra/term_ui as ui
 import ./app { App, Visit }
 import ./screens/cosets
+import ./screens/help
 import ./screens/list
 import ./screens/start
 import ./screens/subgroup
@@ -12,7 +13,10 @@ pub fn show(edit app: App) {
 }
 
 fn show_page(edit app: App) {
-  trail_line(app.trail)
+  ui.row(gap: 2, () => {
+    trail_line(app.trail)
+    ui.label("? help", style: ui.theme().muted)
+  })
 
   // Each page of the trail is a component of its own, so that none inherits another's scrolling.
   ui.component("page {app.trail.size}", () => {
@@ -33,6 +37,8 @@ fn show_page(edit app: App) {
 
   if ui.is_pressed(:char('g'), help: "group") { app.choose_group() }
   if ui.is_pressed(:char('q'), help: "quit") { ui.quit() }
+  if ui.is_pressed(:char('?')) { app.shows_help = true }
+  if app.shows_help and help.show() { app.shows_help = false }
 }
 
 // Shows how the student got here. If that's too long, it keeps the end.

@@ -90,7 +90,7 @@ test "an opened subgroup shows its elements, largest proper subgroups and conjug
 
 test "Enter descends as far as the trivial subgroup" {
   screen = screen_after(s4 + "\r".repeat(9))
-  expect screen.starts_with("G › H1 › H2 › H13 › H27 › H30\n")
+  expect screen.starts_with("G › H1 › H2 › H13 › H27 › H30 ? help\n")
   expect screen.contains("0 largest proper subgroups")
     and screen.contains("No conjugate but itself")
 }
@@ -156,4 +156,9 @@ test "a quotient is explored like any group, and its elements are cosets" {
 
 test "Q8 over its center is C2×C2, though it has no such subgroup" {
   expect screen_after("(1234)(5678), (1537)(2846)\ro2\r\r/").contains("G/H5 ≅ C2×C2")
+}
+
+test "the help opens over a page, and Esc closes only the help" {
+  expect screen_after("{s4}\r?").contains("Applied from right to left")
+  expect screen_after("{s4}\r?{escape}") == screen_after("{s4}\r")
 }

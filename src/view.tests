@@ -1,5 +1,8 @@
 // A Session runs the view with no terminal.
 import extra/tui
+import ./helpers { images }
+import ./model
+import ./notation
 
 const down = "\x1b[B"
 const end = "\x1b[F"
@@ -161,4 +164,44 @@ test "Q8 over its center is C2×C2, though it has no such subgroup" {
 test "the help opens over a page, and Esc closes only the help" {
   expect screen_after("{s4}\r?").contains("Applied from right to left")
   expect screen_after("{s4}\r?{escape}") == screen_after("{s4}\r")
+}
+
+type Columns = Int where 1 <= it <= 120
+type Rows = Int where 1 <= it <= 40
+
+test "any walk on any terminal stays on pages that fit their subgroups" (
+  example: start.Example,
+  columns: Columns,
+  rows: Rows,
+  choices: [u8; 40],
+) {
+  var app = App.new(), session = ui.Session.new((columns, rows))
+  session.send_keys("{example.permutations}\r\r")
+  for choice in choices {
+    _ = session.render((edit provider) => with ui.View = edit provider { show(edit app) })
+    visit = app.trail[app.trail.size - 1]
+    if visit.page is :subgroup(page) {
+      expect visit.catalog.facts[page.position].properties.has(:normal)
+        == (page.conjugates.size == 1)
+      expect page.maximal == visit.catalog.lattice.maximal_in(page.position)
+    }
+
+    events = session.active_events().filter(event => event != :key(:char('q'), :plain))
+    session.send_event(events[choice % events.size])
+  }
+}
+
+// The text between two marks on a screen.
+fn between(screen: Str, before: Str, after: Str) -> Text {
+  rest = screen.cut_text(before).1 else panic("the screen doesn't show {before}")
+  rest.cut_text(after).0
+}
+
+test "the generators on the screen produce exactly the elements on the screen" {
+  screen = screen_after(s4 + down.repeat(each(0..30)) + "\r", size: (200, 40))
+  generators = notation.read_all(between(screen, "Generated by ", "\n"))
+  rows = screen.lines().filter(line => line.starts_with("│order "))
+  listed = notation.read_all(rows.map(row => between(row, ":", "│")).join(","))
+  expect model.combinations(generators.map(generator => images(generator)))
+    == listed.map(element => images(element)).sorted()
 }

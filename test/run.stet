@@ -1,6 +1,5 @@
 // Types into the built program, PROGRAM, on a terminal of its own, and checks what it draws.
-//
-// Keep this to starting, a key or two and quitting. Test whole screens with a ui.Session.
+// It visits the largest group that's allowed, and the one with the most subgroups.
 import exec
 import net
 import settings
@@ -25,13 +24,20 @@ fn main() {
     input_permit: exec.any_input(),
   }
 
-  // To pass arguments, write "{program} ARG" in place of `program`.
   :started(child) = exec.start(program, options) else panic("it didn't start")
   terminal = Exec.stream(child, :input) else panic("it has no terminal")
   var screen = tui.Pane.new(80, 24, 0)
   wait_for(terminal, edit screen, "Small Group Explorer")
   terminal.add("(12), (12345)\r".bytes)
   wait_for(terminal, edit screen, "156 subgroups")
+  terminal.add("o1\r\r/".bytes)
+  wait_for(terminal, edit screen, "G/H156 ≅ S5")
+
+  // Ctrl-U clears the old permutations.
+  terminal.add("g\x15(1 2), (3 4), (5 6), (7 8), (9 10), (11 12)\r".bytes)
+  wait_for(terminal, edit screen, "2,825 subgroups")
+  terminal.add("\r".bytes)
+  wait_for(terminal, edit screen, "63 largest proper subgroups")
   terminal.add("q".bytes)
 
   // Read to the end, since it can't end while the terminal's buffer is full.

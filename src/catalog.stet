@@ -96,11 +96,7 @@ pub fn Catalog.names_of(self, elements: [Element]) -> List<Text> {
 }
 
 // The trivial subgroup needs no generators, but a blank would look like a mistake.
-pub fn Catalog.generators_text(self, position: Size) -> Text {
+pub fn Catalog.generator_names(self, position: Size) -> List<Text> {
   generators = @lattice.subgroups[position].generators
-  if generators.is_empty() {
-    @element_names[group.identity]
-  } else {
-    @names_of(generators).join(", ")
-  }
+  if generators.is_empty() { @names_of([group.identity]) } else { @names_of(generators) }
 }

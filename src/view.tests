@@ -83,7 +83,7 @@ test "an opened subgroup shows its elements, largest proper subgroups and conjug
   screen = screen_after("{s4}o6\r\r")
   expect screen.contains("H6 ≅ S3, order 6, index 4 in G")
   expect screen.contains("maximal (not normal")
-  expect screen.contains("Generated by (1 2), (1 3)\n")
+  expect screen.contains("generators: (1 2), (1 3) │")
   expect screen.contains(
     "order 1: e │\n│order 2: (1 2), (1 3), (2 3) │\n│order 3: (1 2 3), (1 3 2) │"
   )
@@ -152,7 +152,7 @@ test "a quotient is explored like any group, and its elements are cosets" {
   expect screen_after(keys).contains("╭ 6 subgroups")
 
   swap = screen_after("{keys}o2\r\r")
-  expect swap.contains("Generated by (1 2)H13\n") and swap.contains("3 conjugates")
+  expect swap.contains("generators: (1 2)H13 │") and swap.contains("3 conjugates")
   expect swap.contains("(1 2)H13, order 2: (1 2), (3 4), (1 3 2 4), (1 4 2 3) │")
   expect screen_after("{keys}o3\r\r/").contains("(G/H13)/J2 ≅ C2")
 }
@@ -199,9 +199,18 @@ fn between(screen: Str, before: Str, after: Str) -> Text {
 
 test "the generators on the screen produce exactly the elements on the screen" {
   screen = screen_after(s4 + down.repeat(each(0..30)) + "\r", size: (200, 40))
-  generators = notation.read_all(between(screen, "Generated by ", "\n"))
+  generators = notation.read_all(between(screen, "generators:", "│"))
   rows = screen.lines().filter(line => line.starts_with("│order "))
   listed = notation.read_all(rows.map(row => between(row, ":", "│")).join(","))
   expect model.combinations(generators.map(generator => images(generator)))
     == listed.map(element => images(element)).sorted()
+}
+
+test "a generator that's longer than the screen hides nothing, and scrolls to its end" {
+  swaps = List.filled_by(300, at => "({2 * at + 1} {2 * at + 2})").join("")
+  keys = "\x1b[200~{swaps}\x1b[201~\r\r"  // It's pasted.
+  expect screen_after(keys).contains("H2 1 C1 e")
+
+  scrolled = screen_after("{keys}\t\t" + down.repeat(30))
+  expect scrolled.contains("600)") and scrolled.contains("order 1: e")
 }

@@ -7,7 +7,13 @@ import ./widgets { Field, bold, headline, is_quotient_pressed, property_labels }
 
 pub fn show(catalog: Catalog, edit page: SubgroupPage) -> Link? {
   summary(catalog, page.position)
-  elements.panel("elements", "Elements", element_sections(catalog, page.position))
+
+  // The generators scroll with the elements, since long ones could fill the screen.
+  var sections: List<Section> = [
+    Section { heading: "generators:", names: catalog.generator_names(page.position) },
+  ]
+  sections += element_sections(catalog, page.position)
+  elements.panel("elements", "Generators and elements", sections)
 
   var link: Link? = none
   ui.row(() => {
@@ -36,7 +42,6 @@ fn summary(catalog: Catalog, position: Size) {
   labels = property_labels(catalog, position)
   is_normal = catalog.facts[position].properties.has(:normal)
   ui.text(if is_normal { labels } else { "{labels} (not normal, so it has no quotient)".trim() })
-  ui.text("Generated by {catalog.generators_text(position)}")
 }
 
 // Permutations are grouped by their order. In a quotient, each coset has a section for its members.

@@ -49,6 +49,6 @@ fn Field.cell(self, catalog: Catalog, position: Size) -> Text {
     :order => "{catalog.facts[position].order}"
     :kind => catalog.facts[position].familiar_name else ""
     :properties => property_labels(catalog, position)
-    :generators => catalog.generators_text(position)
+    :generators => catalog.generator_names(position).join(", ")
   }
 }

@@ -42,11 +42,18 @@ pub fn read_all(text: Str) -> List<Permutation> {
 
   // Textbooks write (123) for (1 2 3). That's only safe to assume if no cycle separates its points.
   is_compact = written.all(cycles => cycles.all(cycle => cycle.size <= 1))
-  written.map(cycles => {
-    var product = Permutation.identity()
-    for cycle in cycles { product = product.after(read_cycle(cycle, is_compact)) }
-    product
-  })
+  written.map(cycles => product_of(cycles.map(cycle => read_cycle(cycle, is_compact))))
+}
+
+// Each product copies its factors, so going by halves keeps a long run of cycles from being
+// quadratic.
+fn product_of(factors: [Permutation]) -> Permutation {
+  half = factors.size / 2
+  match factors {
+    [] => Permutation.identity()
+    [only] => only
+    else => product_of(factors[..half]).after(product_of(factors[half..]))
+  }
 }
 
 fn scan_permutation(edit scanner: scan.Scanner) -> List<WrittenCycle> {

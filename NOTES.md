@@ -13,3 +13,18 @@
 5. Opening a subgroup shows all of its largest proper subgroups and all of its conjugates, once each, and no others.
 6. Each element is in exactly one coset, and a quotient combines cosets as their elements combine.
 7. A filter hides no subgroup that matches it, and shows none that doesn't.
+
+## Other rules
+- Permutations are applied from right to left, so (1 2)(2 3) is (1 2 3). The identity is written e, and `()` is read as that too.
+- Points are numbered from 1, up to the largest 64-bit integer. Spaces or commas separate them.
+- (123) means (1 2 3) if no cycle in the input separates its points. Otherwise it's refused as ambiguous.
+- Refused input stays in the field to be mended, and the old group stays until a new one is accepted.
+- Subgroups are named H1, H2 and so on, from the largest down, and include the whole group and the trivial one. Their names don't depend on which generators were typed. Each further quotient takes the next letter of H, J, L, M and N, and then starts again.
+- A subgroup is shown with as few generators as it can have, so H1's may differ from those that were typed. The trivial subgroup shows the identity.
+- A row that's too long for its list ends in an ellipsis. An opened subgroup shows its generators and elements in full.
+- A subgroup is the first of its own conjugates. Beside each conjugate is an element g that gives it as gHg⁻¹.
+- A coset is named after its member that moves the fewest points, with ties going to the lowest cycles.
+- Filters apply to the list of all subgroups. An opened subgroup's lists are never filtered, and a quotient starts with no filter.
+- The trivial subgroup isn't labeled Sylow.
+- Dn has order 2n. Abelian, dihedral and dicyclic groups are named, as are A4, S4, A5, S5, F20 and SL(2,3). Any other has a blank type.
+- Nothing is saved. The exit code is 0 after quitting, 130 after Ctrl-C, and 1 if there's no terminal.

@@ -33,10 +33,6 @@ fn conjugate_set(group: Group, set: Subset, g: Element) -> Subset {
 
   var image = Subset.empty()
   for element in 0..group.order {
-    invariant every y in 0..max_order {
-      image.has(y) == any x in 0..element { set.has(x) and conjugate(group, x, g) == y }
-    }
-
     if set.has(element) { image.add(conjugate(group, element, g)) }
   }
 
@@ -47,8 +43,6 @@ pub fn is_normal(group: Group, set: Subset) -> Bool {
   claim result == is_own_only_conjugate(group, set)
 
   for g in 0..group.order {
-    invariant every earlier in 0..g { is_conjugate_by(group, set, earlier, set) }
-
     image = conjugate_set(group, set, g)
     proof conjugate_is_unique(group, set, g, image, set)
     if image != set { return false }
@@ -58,9 +52,7 @@ pub fn is_normal(group: Group, set: Subset) -> Bool {
 }
 
 proof fn conjugate_is_unique(group: Group, set: Subset, g: Element, a: Subset, b: Subset) {
-  claim if is_conjugate_by(group, set, g, a) and is_conjugate_by(group, set, g, b) { a == b } by {
-    subset.mutual_subsets_are_equal(a, b)
-  }
+  claim if is_conjugate_by(group, set, g, a) and is_conjugate_by(group, set, g, b) { a == b }
 }
 
 // A subgroup's position, and the simplest element that relabels the original into it.
@@ -81,16 +73,6 @@ pub fn conjugates(lattice: Lattice, position: Size) -> List<Conjugate> {
 
   var found = List<Conjugate>()
   for relabeling in 0..lattice.group.order {
-    invariant every listed in found {
-      leads_to(lattice, position, listed.relabeling, listed.position)
-    }
-
-    invariant every g in 0..relabeling {
-      any listed in found { leads_to(lattice, position, g, listed.position) }
-    }
-
-    invariant found.all_distinct(listed => listed.position)
-
     image = conjugate_set(lattice.group, lattice.subgroups[position].members, relabeling)
     at = lattice.subgroups.find_where(subgroup => subgroup.members == image)
       else panic("a conjugate of a subgroup is a subgroup")

@@ -54,16 +54,9 @@ pub fn cosets_of(group: Group, subgroup: Subset, side: Side) -> List<Coset> {
 
   var cosets = List<Coset>()
   for element in 0..group.order {
-    invariant every coset in cosets { is_coset(group, subgroup, side, coset) }
-    invariant every x in 0..element { covers(cosets, x) }
-    invariant every later in 0..cosets.size {
-      every earlier in 0..later { are_disjoint(cosets[earlier], cosets[later]) }
-    }
-
     if cosets.any(coset => coset.members.has(element)) { continue }
     fresh = coset_of(group, subgroup, side, element)
     prove subgroup.has(identity) and shift(group, side, element, identity) == element
-    prove fresh.members.has(element)
     prove every coset in cosets { are_disjoint(coset, fresh) } by {
       outside_means_disjoint(group, subgroup, side, coset, fresh)
     }
@@ -80,12 +73,6 @@ fn coset_of(group: Group, subgroup: Subset, side: Side, representative: Element)
 
   var members = Subset.empty()
   for element in 0..group.order {
-    invariant every x in 0..max_order {
-      members.has(x) == any h in 0..element {
-        subgroup.has(h) and shift(group, side, representative, h) == x
-      }
-    }
-
     if subgroup.has(element) { members.add(shift(group, side, representative, element)) }
   }
 
@@ -97,7 +84,6 @@ proof fn outside_means_disjoint(group: Group, subgroup: Subset, side: Side, a: C
   require is_coset(group, subgroup, side, a), is_coset(group, subgroup, side, b)
   claim are_disjoint(a, b)
 
-  prove b.representative < group.order
   prove every h in 0..group.order {
     if subgroup.has(h) { not a.members.has(shift(group, side, b.representative, h)) }
   } by {
@@ -126,14 +112,12 @@ pub proof fn stays_in_coset(
   require x < group.order, h < group.order, subgroup.has(h)
   claim if coset.members.has(x) { coset.members.has(shift(group, side, x, h)) }
 
-  prove coset.representative < group.order
   prove every k in 0..group.order {
     if subgroup.has(k) and shift(group, side, coset.representative, k) == x {
       coset.members.has(shift(group, side, x, h))
     }
   } by {
     shift_twice(group, side, coset.representative, k, h)
-    prove subgroup.has(shift(group, side, k, h))
   }
 }
 
@@ -155,20 +139,12 @@ proof fn has_inverse(group: Group, subgroup: Subset, h: Element) {
   members = range_list(0, group.order).filter(x => subgroup.has(x))
   prove every x in 0..group.order {
     if subgroup.has(x) { members.has(x) }
-  } by {
-    prove range_list(0, group.order)[x] == x
   }
 
   prove every x in 0..group.order { times(group, times(group, x, h), group.inverse(h)) == x } by {
     regroup(group, x, h, group.inverse(h))
   }
 
-  prove every x in members { 0 <= x < group.order and subgroup.has(x) }
-  prove every x in members { members.has(times(group, x, h)) } by {
-    prove subgroup.has(group.product(x, h))
-  }
-
-  prove members.all_distinct(x => x)
   prove members.has(identity)
   pigeonhole(members, x => times(group, x, h), members)
   prove any x in members { times(group, x, h) == identity }

@@ -80,20 +80,12 @@ fn check_associative(products: [List<Element>], order: Order) {
   claim is_associative(products, order)
 
   for a in 0..order {
-    invariant every x in 0..a {
-      every y in 0..order {
-        every z in 0..order { associates(products, order, x, y, z) }
-      }
-    }
-
     for b in 0..order {
       invariant every y in 0..b {
         every z in 0..order { associates(products, order, a, y, z) }
       }
 
       for c in 0..order {
-        invariant every z in 0..c { associates(products, order, a, b, z) }
-
         if products[products[a][b]][c] != products[a][products[b][c]] {
           panic("the table isn't associative")
         }
@@ -119,8 +111,6 @@ pub fn Group.inverse(self, a: Element) -> Element {
 pub proof fn regroup(group: Group, a: Element, b: Element, c: Element) {
   require a < group.order, b < group.order, c < group.order
   claim group.product(group.product(a, b), c) == group.product(a, group.product(b, c))
-
-  prove associates(group.products, group.order, a, b, c)
 }
 
 // How many copies of `a` combine to give the identity.

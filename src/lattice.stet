@@ -70,12 +70,6 @@ pub fn Lattice.is_maximal_in(self, inner: Size, outer: Size) -> Bool {
 
   if not @is_below(inner, outer) { return false }
   for between in 0..@subgroups.size {
-    invariant every at in 0..between {
-      not (is_proper_subset(@subgroups[inner].members, @subgroups[at].members)
-        and is_proper_subset(@subgroups[at].members, @subgroups[outer].members))
-    }
-
-    prove is_subgroup(@group, @subgroups[between].members)
     if @is_below(inner, between) and @is_below(between, outer) { return false }
   }
 

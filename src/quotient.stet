@@ -129,7 +129,6 @@ proof fn insert_member(
   claim coset.members.has(group.product(group.product(g, h), k))
 
   prove is_conjugate_by(group, subgroup, k, subgroup)
-  prove any m in 0..group.order { subgroup.has(m) and conjugate(group, m, k) == h }
   prove every m in 0..group.order {
     if subgroup.has(m) and conjugate(group, m, k) == h {
       coset.members.has(group.product(group.product(g, h), k))
@@ -137,6 +136,8 @@ proof fn insert_member(
   } by {
     stays_in_coset(group, subgroup, :left, coset, group.product(g, k), m)
     regroup(group, g, h, k)
+
+    // (g h) k is g (k m), and so it's (g k) m.
     regroup(group, g, k, m)
   }
 }

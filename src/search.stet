@@ -18,15 +18,9 @@ pub fn find_subgroups(group: Group) -> Found {
   trivial = span(group, [])
   found[trivial] = []
   while next < found.size {
-    invariant found.has(trivial)
-    invariant every members, generators in found { is_generated_by(group, members, generators) }
     invariant every at in 0..next { is_expanded(group, found, found.entry_list()[at].key) }
 
-    spec before = found
     expand(group, edit found, found.key_at(next))
-    prove every at in 0..next { is_expanded(group, found, found.entry_list()[at].key) } by {
-      stays_expanded(group, before, found, before.entry_list()[at].key)
-    }
 
     next += 1
   }
@@ -50,10 +44,7 @@ fn expand(group: Group, edit found: Found, base: Subset) {
 
   base_generators = found.get(base) else panic("the base hasn't been found")
   prove is_generated_by(group, base, base_generators)
-  prove every generator in base_generators { generator < group.order }
   for element in 0..group.order {
-    invariant every members, generators in found { is_generated_by(group, members, generators) }
-    invariant (old found).entry_list().is_prefix_of(found.entry_list())
     invariant every x in 0..element {
       base.has(x) or any set, _ in found { is_join(group, set, base, x) }
     }
@@ -62,7 +53,6 @@ fn expand(group: Group, edit found: Found, base: Subset) {
     var generators = base_generators
     generators.push(element)
     joined = span(group, generators)
-    proof one_more_generator(group, base, base_generators, element, joined)
     if not found.has(joined) { found[joined] = generators }
   }
 }
@@ -86,33 +76,6 @@ spec fn is_expanded(group: Group, found: Found, base: Subset) -> Bool {
   }
 }
 
-proof fn stays_expanded(group: Group, before: Found, after: Found, base: Subset) {
-  require is_expanded(group, before, base), before.entry_list().is_prefix_of(after.entry_list())
-  claim is_expanded(group, after, base)
-}
-
-proof fn one_more_generator(
-  group: Group,
-  base: Subset,
-  generators: [Element],
-  element: Element,
-  joined: Subset,
-) {
-  require is_generated_by(group, base, generators),
-    is_generated_by(group, joined, generators + [element])
-  claim is_join(group, joined, base, element)
-
-  prove has_all(joined, generators + [element])
-  prove has_all(joined, generators)
-  prove every other: Subset {
-    if is_subgroup(group, other) and is_subset(base, other) and other.has(element) {
-      is_subset(joined, other)
-    }
-  } by {
-    prove has_all(other, generators + [element])
-  }
-}
-
 // Any subgroup is reached from a smaller one by adding its missing elements one at a time.
 proof fn climb(group: Group, found: Found, from: Subset, goal: Subset) {
   require every set, _ in found { is_expanded(group, found, set) }
@@ -122,15 +85,11 @@ proof fn climb(group: Group, found: Found, from: Subset, goal: Subset) {
 
   if range_list(0, max_order).first_where(x => goal.has(x) and not from.has(x)) is some(missing) {
     prove is_expanded(group, found, from)
-    prove missing < group.order
-    prove any set, _ in found { is_join(group, set, from, missing) }
     prove every set, _ in found {
       if is_join(group, set, from, missing) { found.has(goal) }
     } by {
       proper_subset_is_smaller(from, set)
       climb(group, found, set, goal)
     }
-  } else {
-    mutual_subsets_are_equal(from, goal)
   }
 }

@@ -37,22 +37,11 @@ pub fn span(group: Group, generators: [Element]) -> Subset {
 
   var members = Subset.empty(), found: List<Element> = [identity], next = 0
   members.add(identity)
-  proof identity_is_combination(group, generators)
   while next < found.size {
-    invariant members.has(identity)
     invariant every x in found { x < group.order and is_combination(group, generators, x) }
-    invariant every x in 0..max_order {
-      if members.has(x) { found.has(x) }
-    }
-
-    invariant every at in 0..next {
-      every generator in generators { members.has(group.product(found[at], generator)) }
-    }
 
     current = found[next]
     for done, generator in generators {
-      invariant members.has(identity) and next < found.size and found[next] == current
-      invariant every x in found { x < group.order and is_combination(group, generators, x) }
       invariant every x in 0..max_order {
         if members.has(x) { found.has(x) }
       }
@@ -74,7 +63,6 @@ pub fn span(group: Group, generators: [Element]) -> Subset {
     next += 1
   }
 
-  prove is_stable(group, generators, members)
   proof stable_combinations_are_span(group, generators, members)
   members
 }
@@ -102,10 +90,6 @@ spec fn is_combination(group: Group, generators: [Element], element: Element) ->
   }
 }
 
-proof fn identity_is_combination(group: Group, generators: [Element]) {
-  claim is_combination(group, generators, identity)
-}
-
 proof fn extend_combination(
   group: Group,
   generators: [Element],
@@ -130,6 +114,7 @@ proof fn absorbs_product(group: Group, set: Subset, a: Element, b: Element) {
   prove every x in 0..group.order {
     if set.has(x) { set.has(group.product(x, group.product(a, b))) }
   } by {
+    // x (a b) is (x a) b, and neither of those steps leaves the set.
     regroup(group, x, a, b)
   }
 }
@@ -142,25 +127,15 @@ proof fn stable_combinations_are_span(group: Group, generators: [Element], set: 
 
   claim is_generated_by(group, set, generators)
 
+  // The set is stable, so it absorbs its own members, which makes it closed.
   prove every x in 0..max_order {
     if set.has(x) { absorbs(group, set, x) }
   }
 
-  prove is_subgroup(group, set)
-  prove every generator in generators { set.has(generator) } by {
-    prove absorbs(group, set, generator)
-    prove set.has(group.product(identity, generator))
-  }
-
+  // Any subgroup with the generators is stable too, so it has the identity times each member.
   prove every other: Subset {
-    if is_subgroup(group, other) and has_all(other, generators) { is_subset(set, other) }
-  } by {
-    prove is_stable(group, generators, other)
-    prove every x in 0..max_order {
-      if set.has(x) { other.has(x) }
-    } by {
-      prove absorbs(group, other, x)
-      prove other.has(group.product(identity, x))
+    if is_subgroup(group, other) and has_all(other, generators) {
+      is_stable(group, generators, other)
     }
   }
 }

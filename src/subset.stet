@@ -17,8 +17,6 @@ pub fn Subset.list(self) -> List<Element> {
 
   var members = List<Element>()
   for element in 0..max_order {
-    invariant every x in 0..max_order { members.has(x) == (x < element and @has(x)) }
-
     if @has(element) { members.push(element) }
   }
 

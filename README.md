@@ -44,4 +44,4 @@ Each multiplication table is checked against the laws of a group when it's built
 These are only tested:
 - Reading and writing cycles, and that the group has just the combinations of the permutations that were typed. That is compared with a separate plain model on random groups, as are the subgroups, conjugates, cosets and quotients.
 - The orders, the labels other than normal, and names such as D4, on groups whose answers are well known.
-- The keys, and that the screens show what was worked out.
+- The keys, the links between screens, and that the screens show what was worked out.

@@ -1,7 +1,6 @@
 // The copies of a subgroup that relabeling gives, and whether it's normal.
-import ./group { Element, Group, identity, max_order, regroup }
+import ./group { Element, Group, max_order, regroup }
 import ./lattice { Lattice }
-import ./span { is_subgroup }
 import ./subset { Subset }
 
 // Relabeling the points of x by g gives g x g⁻¹.

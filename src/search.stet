@@ -1,7 +1,7 @@
 // Finds all the subgroups of a group.
-import ./group { Element, Group, identity, max_order }
-import ./span { has_all, is_generated_by, is_subgroup, span }
-import ./subset { Subset, is_subset, mutual_subsets_are_equal, proper_subset_is_smaller }
+import ./group { Element, Group, max_order }
+import ./span { is_generated_by, is_subgroup, span }
+import ./subset { Subset, is_subset, proper_subset_is_smaller }
 
 // Each subgroup, with generators for it.
 pub type Found = Map<Subset, List<Element>>

@@ -39,11 +39,6 @@ pub fn Subset.is_within(self, outer: Subset) -> Bool {
   true
 }
 
-pub proof fn mutual_subsets_are_equal(a: Subset, b: Subset) {
-  require is_subset(a, b), is_subset(b, a)
-  claim a == b
-}
-
 pub proof fn proper_subset_is_smaller(inner: Subset, outer: Subset) {
   require is_subset(inner, outer), inner != outer
   claim inner.count() < outer.count()

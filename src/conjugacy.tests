@@ -15,6 +15,7 @@ test "well-known groups have their known normal subgroups" {
 }
 
 test "the conjugates are the copies that relabeling points gives" (recipe: model.Recipe) {
+  set_time_limit(120s)  // The model is slow on groups of 120.
   made = from_recipe(recipe)
   lattice = Lattice(made.group)
   elements = made.permutations.map(element => images(element))

@@ -13,6 +13,7 @@ expect Lattice(generated("e").group).maximal_in(whole_group).is_empty()
 test "the subgroups, their generators and what's below each match the model" (
   recipe: model.Recipe,
 ) {
+  set_time_limit(120s)  // The model is slow on groups of 120.
   made = from_recipe(recipe)
   lattice = Lattice(made.group)
   elements = made.permutations.map(element => images(element))

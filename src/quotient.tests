@@ -9,6 +9,7 @@ test "S4 has quotients of order 1, 2, 6 and 24, and no others" {
 }
 
 test "only normal subgroups have quotients, whose cosets multiply as sets" (recipe: model.Recipe) {
+  set_time_limit(120s)  // The model is slow on groups of 120.
   made = from_recipe(recipe)
   elements = made.permutations.map(element => images(element))
   for subgroup in Lattice(made.group).subgroups {

@@ -5,6 +5,9 @@ import ../catalog { Catalog }
 import ./elements { Section }
 import ./widgets { Field, bold, headline, is_quotient_pressed, property_labels }
 
+// This fits the longest title of the largest proper subgroups, and their names, orders and types.
+const least_maximal_width = 32
+
 pub fn show(catalog: Catalog, edit page: SubgroupPage) -> Link? {
   summary(catalog, page.position)
 
@@ -16,18 +19,19 @@ pub fn show(catalog: Catalog, edit page: SubgroupPage) -> Link? {
   elements.panel("elements", "Generators and elements", sections)
 
   var link: Link? = none
-  ui.row(() => {
-    if maximal_panel(catalog, edit page) {
+  ui.with_size((columns, _) => ui.row(() => {
+    left_width = maximal_width(columns, relabeling_width(catalog, page))
+    if maximal_panel(catalog, edit page, left_width) {
       page.pane = :maximal
       link = :subgroup(page.maximal[page.selected_maximal])
     }
 
-    if conjugates_panel(catalog, edit page) {
+    if conjugates_panel(catalog, edit page, columns - left_width) {
       page.pane = :conjugates
       chosen = page.conjugates[page.selected_conjugate].position
       if chosen != page.position { link = :subgroup(chosen) }
     }
-  })
+  }))
 
   ui.autofocus(page.pane.name)
   if ui.is_pressed(:char('c'), help: "cosets") { link = :cosets(page.position) }
@@ -62,11 +66,26 @@ fn element_sections(catalog: Catalog, position: Size) -> List<Section> {
   })
 }
 
+// The two lists share the screen equally. Long relabelings may take more, since no other screen
+// shows them, but only what the largest proper subgroups can spare.
+fn maximal_width(columns: Size, relabelings: Size) -> Size {
+  claim min(least_maximal_width, columns / 2) <= result <= columns / 2
+
+  names_and_borders = 10
+  min(columns / 2, max(columns - relabelings - names_and_borders, least_maximal_width))
+}
+
+fn relabeling_width(catalog: Catalog, page: SubgroupPage) -> Size {
+  sizes = page.conjugates.map(conjugate => catalog.element_names[conjugate.relabeling].size)
+  (sizes.max() else 0) + 1
+}
+
 // Returns true when the student opens the selected subgroup.
-fn maximal_panel(catalog: Catalog, edit page: SubgroupPage) -> Bool {
+fn maximal_panel(catalog: Catalog, edit page: SubgroupPage, width: Size) -> Bool {
   var is_opened = false
   count = page.maximal.size
-  ui.panel(count.with_noun("largest proper subgroup", "largest proper subgroups"), () => {
+  title = count.with_noun("largest proper subgroup", "largest proper subgroups")
+  ui.panel(title, width: :fixed(width), () => {
     fields: List<Field> = [:id, :order, :kind, :generators]
     columns = fields.map(field => field.column(catalog, page.maximal))
     page.selected_maximal = ui.table_list(
@@ -84,16 +103,16 @@ fn maximal_panel(catalog: Catalog, edit page: SubgroupPage) -> Bool {
 }
 
 // Returns true when the student opens the selected conjugate.
-fn conjugates_panel(catalog: Catalog, edit page: SubgroupPage) -> Bool {
+fn conjugates_panel(catalog: Catalog, edit page: SubgroupPage, width: Size) -> Bool {
   var is_opened = false
   count = page.conjugates.size
-  ui.panel(if count == 1 { "No conjugate but itself" } else { "{count} conjugates" }, () => {
+  title = if count == 1 { "No conjugate but itself" } else { "{count} conjugates" }
+  ui.panel(title, width: :fixed(width), () => {
     rows = page.conjugates.map(conjugate => conjugate.position)
     relabelings = catalog.names_of(page.conjugates.map(conjugate => conjugate.relabeling))
-    widest = relabelings.map(name => name.size).max() else 0
     columns = [
       Field.id.column(catalog, rows),
-      ui.TableColumn { title: "By", width: :fixed(widest + 1) },
+      ui.TableColumn { title: "By", width: :fixed(relabeling_width(catalog, page)) },
       Field.generators.column(catalog, rows),
     ]
     page.selected_conjugate = ui.table_list(

@@ -5,15 +5,40 @@ pub type Point = Int where it >= 1
 // Only the points that move are stored. So equal permutations compare equal however they were
 // written, and a point with a large number costs no more than another.
 pub type Permutation { moves: Map<Point, Point> }
+  claim every point, image in @moves { image != point }
 
-pub fn Permutation.identity() -> Permutation { Permutation { moves: Map() } }
+pub proof fn equal_means_same_images(a: Permutation, b: Permutation) {
+  claim (a == b) == every point: Point { a.image(point) == b.image(point) }
+}
+
+pub fn Permutation.identity() -> Permutation {
+  claim every point: Point { result.image(point) == point }
+
+  Permutation { moves: Map() }
+}
 
 // Sends each point to the next, and the last to the first. Returns none if a point is repeated.
 pub fn Permutation.cycle(points: [Point]) -> Permutation? {
+  claim (result is not none) == points.all_distinct(point => point)
+  claim if result is some(made) {
+    every at, point in points { made.image(point) == (points.get(at + 1) else points[0]) }
+  }
+
+  claim if result is some(made) {
+    every point: Point { points.has(point) or made.image(point) == point }
+  }
+
   if Set.of(points).size < points.size { return none }
   var moves = Map<Point, Point>()
   if points.size > 1 {
-    for at, point in points { moves[point] = points[(at + 1) % points.size] }
+    for at, point in points {
+      invariant every done in 0..at {
+        moves.get(points[done]) == (points.get(done + 1) else points[0])
+      }
+
+      prove (at + 1) % points.size == if at + 1 < points.size { at + 1 } else { 0 }
+      moves[point] = points[(at + 1) % points.size]
+    }
   }
 
   Permutation { moves }
@@ -29,6 +54,7 @@ pub fn Permutation.after(self, first: Permutation) -> Permutation {
 
   var moves = copy @moves
   for point, middle in first.moves { moves[point] = @image(middle) }
+  prove every point: Point { (moves.get(point) else point) == @image(first.image(point)) }
   moves.retain((point, image) => point != image)
   Permutation { moves }
 }

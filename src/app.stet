@@ -3,7 +3,7 @@ import ./catalog { Catalog }
 import ./conjugacy { Conjugate, conjugates }
 import ./cosets { Coset, cosets_of }
 import ./filter { Filter, Orders }
-import ./generate { TooLarge }
+import ./combinations { TooLarge }
 import ./group { max_order }
 import ./notation { Mistake }
 import ./properties { Property }

@@ -1,13 +1,15 @@
 // Builds the group that some permutations generate.
-import ./group { Element, Group, max_order }
-import ./permutation { Permutation, Point }
-
-pub type TooLarge {}
+import ./combinations { are_the_combinations, combinations, has_too_many_combinations }
+import ./group { Element, Group }
+import ./permutation { Permutation, is_product }
 
 // Element n of the group is `permutations[n]`.
 pub data Generated { group: Group, permutations: List<Permutation> }
 
 pub fn generate(generators: [Permutation]) -> Generated {
+  claim if succeeds { are_the_combinations(generators, result.permutations) }
+  claim if fails { has_too_many_combinations(generators) }
+
   // The table says what combining the permutations does.
   claim if succeeds {
     result.group.order == result.permutations.size and every a in 0..result.group.order {
@@ -28,12 +30,6 @@ pub fn generate(generators: [Permutation]) -> Generated {
   permutations.sort_by(permutation => (permutation.moved_count(), permutation.cycles()))
   products = table_of(permutations)
   Generated { group: Group(products), permutations }
-}
-
-spec fn is_product(product: Permutation, a: Permutation, b: Permutation) -> Bool {
-  opaque
-
-  every point: Point { product.image(point) == a.image(b.image(point)) }
 }
 
 fn table_of(elements: [Permutation]) -> List<List<Element>> {
@@ -61,19 +57,4 @@ fn find_product(elements: [Permutation], a: Permutation, b: Permutation) -> Elem
   claim result < elements.size and is_product(elements[result], a, b)
 
   elements.find(a.after(b)) else panic("the combinations aren't closed")
-}
-
-// This needs no inverses, since a permutation's inverse is one of its powers.
-fn combinations(generators: [Permutation]) -> List<Permutation> {
-  var found: List<Permutation> = [Permutation.identity()], next = 0
-  while next < found.size {
-    for generator in generators {
-      found.push_unique(found[next].after(generator))
-      if found.size > max_order { fail TooLarge {} }
-    }
-
-    next += 1
-  }
-
-  found
 }

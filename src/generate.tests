@@ -1,3 +1,4 @@
+import ./combinations { TooLarge }
 import ./helpers { generated, images }
 import ./model
 import ./notation

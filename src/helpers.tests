@@ -1,5 +1,6 @@
 // Connects the tests to the program's types.
-import ./generate { Generated, TooLarge, generate }
+import ./combinations { TooLarge }
+import ./generate { Generated, generate }
 import ./model
 import ./notation
 import ./permutation { Permutation }

@@ -48,6 +48,12 @@ pub fn Permutation.image(self, point: Point) -> Point { @moves.get(point) else p
 
 pub fn Permutation.moved_count(self) -> Size { @moves.size }
 
+pub spec fn is_product(product: Permutation, a: Permutation, b: Permutation) -> Bool {
+  opaque
+
+  every point: Point { product.image(point) == a.image(b.image(point)) }
+}
+
 // The product that applies `first`, and then this permutation.
 pub fn Permutation.after(self, first: Permutation) -> Permutation {
   claim every point: Point { result.image(point) == @image(first.image(point)) }

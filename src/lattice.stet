@@ -2,11 +2,11 @@
 import ./group { Element, Group }
 import ./search { find_subgroups }
 import ./span { is_generated_by, is_subgroup }
-import ./subset { Subset, is_subset }
+import ./subset { Subset, is_subset, proper_subset_is_smaller }
 
 pub data Subgroup { members: Subset, generators: List<Element> }
 
-// The subgroups run from the largest to the smallest. Other modules refer to one by its position.
+// Other modules refer to a subgroup by its position.
 pub type Lattice { pub readonly group: Group, pub readonly subgroups: List<Subgroup> }
   // The generators produce exactly the members.
   claim every subgroup in @subgroups {
@@ -21,8 +21,22 @@ pub type Lattice { pub readonly group: Group, pub readonly subgroups: List<Subgr
   }
   claim @subgroups.all_distinct(subgroup => subgroup.members)
 
+  // The largest come first, starting with all of the group's elements.
+  claim is_largest_first(@subgroups)
+  claim @subgroups.size >= 1 and @subgroups[whole_group].members == Subset.below(@group.order)
+
 // The position of the group itself.
 pub const whole_group = 0
+
+spec fn is_largest_first(subgroups: [Subgroup]) -> Bool {
+  opaque
+
+  every later in 0..subgroups.size {
+    every earlier in 0..later {
+      subgroups[earlier].members.count() >= subgroups[later].members.count()
+    }
+  }
+}
 
 pub fn Lattice.new(take group: Group) -> Lattice {
   claim result.group == old group
@@ -30,7 +44,27 @@ pub fn Lattice.new(take group: Group) -> Lattice {
   var subgroups =
     find_subgroups(group).map((members, generators) => Subgroup { members, generators })
   subgroups.sort_by(subgroup => (-subgroup.members.count(), subgroup.members.list()))
+  proof largest_is_everything(group, subgroups)
   Lattice { group, subgroups }
+}
+
+// The whole group is a subgroup, so it's listed, and any other is smaller.
+proof fn largest_is_everything(group: Group, subgroups: [Subgroup]) {
+  require every subgroup in subgroups { is_subgroup(group, subgroup.members) }
+  require every set: Subset {
+    if is_subgroup(group, set) {
+      any subgroup in subgroups { subgroup.members == set }
+    }
+  }
+
+  require is_largest_first(subgroups)
+  claim subgroups.size >= 1 and subgroups[0].members == Subset.below(group.order)
+
+  everything = Subset.below(group.order)
+  prove is_subgroup(group, everything)
+  if subgroups[0].members != everything {
+    proper_subset_is_smaller(subgroups[0].members, everything)
+  }
 }
 
 pub fn Lattice.positions(self) -> List<Size> { List.filled_by(@subgroups.size, at => Size(at)) }
@@ -42,7 +76,7 @@ spec fn is_proper_subset(inner: Subset, outer: Subset) -> Bool {
 }
 
 // No subgroup lies between `inner` and `outer`.
-spec fn is_maximal(group: Group, inner: Subset, outer: Subset) -> Bool {
+pub spec fn is_maximal(group: Group, inner: Subset, outer: Subset) -> Bool {
   opaque
 
   is_proper_subset(inner, outer) and not any between: Subset {

@@ -5,6 +5,16 @@ pub type Subset { flags: [Bool; max_order] }
 
 pub fn Subset.empty() -> Subset { Subset { flags: [false; max_order] } }
 
+// The elements whose numbers are less than `end`.
+pub spec fn Subset.below(end: Int) -> Subset {
+  require 0 <= end <= max_order
+  claim every element in 0..max_order { result.has(element) == (element < end) }
+
+  var set = Subset.empty()
+  for element in 0..end { set.flags[element] = true }
+  set
+}
+
 pub fn Subset.has(self, element: Element) -> Bool { @flags[element] }
 
 pub fn Subset.add(edit self, element: Element) { @flags[element] = true }
@@ -14,9 +24,13 @@ pub fn Subset.count(self) -> Size { @flags.count(flag => flag) }
 // The members, in ascending order.
 pub fn Subset.list(self) -> List<Element> {
   claim every element in 0..max_order { result.has(element) == @has(element) }
+  claim result.size == @count() and result.all_distinct(element => element)
 
   var members = List<Element>()
   for element in 0..max_order {
+    invariant members.size == @flags[..element].count(flag => flag)
+    invariant every member in members { member < element }
+
     if @has(element) { members.push(element) }
   }
 

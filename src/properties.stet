@@ -3,6 +3,7 @@ import ./conjugacy { is_normal, is_own_only_conjugate }
 import ./group { Group }
 import ./lattice { Lattice, whole_group }
 import ./subset { Subset }
+import ./sylow { is_sylow_order }
 
 pub table Property | label: Str {
   normal           | "normal"
@@ -34,13 +35,4 @@ pub fn element_orders(group: Group, set: Subset) -> List<Int> {
 fn is_abelian(group: Group, set: Subset) -> Bool {
   members = set.list()
   members.all(a => members.all(b => group.product(a, b) == group.product(b, a)))
-}
-
-// Whether `order` is a power of a prime, and the highest one that divides the group's order.
-fn is_sylow_order(order: Int, group_order: Int) -> Bool {
-  if order == 1 { return false }
-  var prime = 2, power = 1
-  while order % prime != 0 { prime += 1 }
-  while group_order % (power * prime) == 0 { power *= prime }
-  order == power
 }

@@ -1,14 +1,14 @@
 // A group that's ready to explore, with names for its elements and facts about each subgroup.
-import ./conjugacy { is_own_only_conjugate }
 import ./cosets { Coset, Side }
 import ./generate { generate }
-import ./group { Element, Order }
+import ./group { Element, Group, Order }
 import ./lattice { Lattice }
 import ./notation
 import ./permutation { Permutation }
-import ./properties { Property, element_orders, properties_of }
+import ./properties { Property, deserves, element_orders, properties_of }
 import ./quotient { quotient }
 import ./structure { familiar_name }
+import ./subset { Subset }
 
 pub data Facts { order: Order, properties: List<Property>, familiar_name: Text? }
 
@@ -25,12 +25,20 @@ pub type Catalog {
   // These are in the same order as the lattice's subgroups.
   pub readonly facts: List<Facts>,
 }
-  claim has_true_normal_labels(@lattice, @facts)
+  claim has_true_facts(@lattice, @facts)
 
-spec fn has_true_normal_labels(lattice: Lattice, facts: [Facts]) -> Bool {
+spec fn has_true_facts(lattice: Lattice, facts: [Facts]) -> Bool {
   facts.size == lattice.subgroups.size and every at in 0..facts.size {
-    facts[at].properties.has(:normal)
-      == is_own_only_conjugate(lattice.group, lattice.subgroups[at].members)
+    describes(facts[at], lattice.group, lattice.subgroups[at].members)
+  }
+}
+
+// The order is the number of members, and the labels are all of those that they deserve.
+spec fn describes(facts: Facts, group: Group, members: Subset) -> Bool {
+  opaque
+
+  facts.order == members.count() and every property: Property {
+    facts.properties.has(property) == deserves(group, members, property)
   }
 }
 
@@ -68,7 +76,7 @@ pub fn Catalog.quotient(self, position: Size) -> Catalog? {
 }
 
 fn facts_of(lattice: Lattice) -> List<Facts> {
-  claim has_true_normal_labels(lattice, result)
+  claim has_true_facts(lattice, result)
 
   lattice.positions().map(position => {
     properties = properties_of(lattice, position)

@@ -1,6 +1,8 @@
 // Narrows the list of subgroups by size and properties.
 import ./catalog { Catalog, Facts }
-import ./properties { Property }
+import ./group { Group }
+import ./properties { Property, deserves }
+import ./subset { Subset }
 
 // Both ends are included. With no `most`, there's no upper limit.
 pub data Orders { least: Int = 1, most: Int? = none }
@@ -44,7 +46,12 @@ pub fn Filter.matching(self, catalog: Catalog) -> List<Size> {
     result.has(at) == is_asked_for(self, catalog.facts[at])
   }
 
-  claim result.all_distinct(at => at)
+  // The same goes by the subgroups' own elements, whatever is listed about them.
+  claim every at, subgroup in catalog.lattice.subgroups {
+    result.has(at) == suits(self, catalog.lattice.group, subgroup.members)
+  }
+
+  claim result.all_distinct(at => at) and every at in result { at < catalog.facts.size }
 
   // Nothing is hidden until the student asks.
   claim if self == Filter {} {
@@ -58,6 +65,14 @@ spec fn is_asked_for(filter: Filter, facts: Facts) -> Bool {
   facts.order >= filter.orders.least
     and (if filter.orders.most is some(most) { facts.order <= most })
     and every property, is_wanted in filter.wanted { facts.properties.has(property) == is_wanted }
+}
+
+spec fn suits(filter: Filter, group: Group, members: Subset) -> Bool {
+  members.count() >= filter.orders.least
+    and (if filter.orders.most is some(most) { members.count() <= most })
+    and every property, is_wanted in filter.wanted {
+      deserves(group, members, property) == is_wanted
+    }
 }
 
 fn Filter.accepts(self, facts: Facts) -> Bool {

@@ -113,10 +113,24 @@ pub proof fn regroup(group: Group, a: Element, b: Element, c: Element) {
   claim group.product(group.product(a, b), c) == group.product(a, group.product(b, c))
 }
 
+// The product of `count` copies of `a`.
+spec fn Group.power(self, a: Element, count: Int) -> Element {
+  require a < @order
+  claim result < @order
+
+  if count <= 0 { identity } else { @product(@power(a, count - 1), a) }
+}
+
 // How many copies of `a` combine to give the identity.
 pub fn Group.order_of(self, a: Element) -> Order {
+  require a < @order
+  claim @power(a, result) == identity and every fewer in 1..result { @power(a, fewer) != identity }
+
   var power = a, count = 1
   while power != identity {
+    invariant count >= 1 and power == @power(a, count)
+    invariant every fewer in 1..count { @power(a, fewer) != identity }
+
     power = @product(power, a)
     count += 1
   }

@@ -1,9 +1,10 @@
 // What a subgroup can be labeled as.
 import ./conjugacy { is_normal, is_own_only_conjugate }
 import ./group { Group }
-import ./lattice { Lattice, whole_group }
+import ./lattice { Lattice, is_maximal, whole_group }
+import ./span { is_generated_by, is_subgroup, span }
 import ./subset { Subset }
-import ./sylow { is_sylow_order }
+import ./sylow { is_highest_prime_power, is_sylow_order }
 
 pub table Property | label: Str {
   normal           | "normal"
@@ -13,16 +14,46 @@ pub table Property | label: Str {
   sylow            | "Sylow"
 }
 
+// What each label means.
+pub spec fn deserves(group: Group, set: Subset, property: Property) -> Bool {
+  opaque
+
+  match property {
+    :normal => is_own_only_conjugate(group, set)
+    :abelian => all_commute(group, set)
+    :cyclic => has_one_generator(group, set)
+    :maximal => is_maximal(group, set, Subset.below(group.order))
+    :sylow => is_highest_prime_power(set.count(), group.order)
+  }
+}
+
+spec fn all_commute(group: Group, set: Subset) -> Bool {
+  opaque
+
+  every a in 0..group.order {
+    every b in 0..group.order {
+      if set.has(a) and set.has(b) { group.product(a, b) == group.product(b, a) }
+    }
+  }
+}
+
+spec fn has_one_generator(group: Group, set: Subset) -> Bool {
+  opaque
+
+  any generator in 0..group.order { is_generated_by(group, set, [generator]) }
+}
+
 pub fn properties_of(lattice: Lattice, position: Size) -> List<Property> {
   require position < lattice.subgroups.size
-  claim result.has(:normal)
-    == is_own_only_conjugate(lattice.group, lattice.subgroups[position].members)
+  claim every property: Property {
+    result.has(property) == deserves(lattice.group, lattice.subgroups[position].members, property)
+  }
 
   members = lattice.subgroups[position].members
   Property.all.filter(property => match property {
     :normal => is_normal(lattice.group, members)
     :abelian => is_abelian(lattice.group, members)
-    :cyclic => element_orders(lattice.group, members).has(members.count())
+    :cyclic => is_cyclic(lattice.group, members)
     :maximal => lattice.is_maximal_in(position, whole_group)
     :sylow => is_sylow_order(members.count(), lattice.group.order)
   })
@@ -33,6 +64,18 @@ pub fn element_orders(group: Group, set: Subset) -> List<Int> {
 }
 
 fn is_abelian(group: Group, set: Subset) -> Bool {
+  claim result == all_commute(group, set)
+
   members = set.list()
   members.all(a => members.all(b => group.product(a, b) == group.product(b, a)))
+}
+
+fn is_cyclic(group: Group, set: Subset) -> Bool {
+  claim result == has_one_generator(group, set)
+
+  for element in 0..group.order {
+    if set.has(element) and span(group, [element]) == set { return true }
+  }
+
+  false
 }

@@ -1,10 +1,11 @@
 // The program's state, and what the student can do to it. It knows nothing about the screen.
 import ./catalog { Catalog }
-import ./conjugacy { Conjugate, conjugates }
-import ./cosets { Coset, cosets_of }
+import ./conjugacy { Conjugate, are_the_conjugates, conjugates }
+import ./cosets { Coset, are_the_cosets, cosets_of }
 import ./filter { Filter, Orders }
 import ./combinations { TooLarge }
 import ./group { max_order }
+import ./lattice { are_the_maximal }
 import ./notation { Mistake }
 import ./properties { Property }
 
@@ -35,17 +36,21 @@ pub fn ListPage.submit_orders(edit self) {
 
 pub type Pane = maximal | conjugates
 
-pub data SubgroupPage {
-  position: Size,
-  maximal: List<Size>,
-  conjugates: List<Conjugate>,
-  selected_maximal: Size = 0,
-  selected_conjugate: Size = 0,
+pub type SubgroupPage {
+  pub readonly position: Size,
+  pub readonly maximal: List<Size>,
+  pub readonly conjugates: List<Conjugate>,
+  pub selected_maximal: Size = 0,
+  pub selected_conjugate: Size = 0,
   // The list that the student left by, which gets the focus when she comes back.
-  pane: Pane = :maximal,
+  pub pane: Pane = :maximal,
 }
 
-pub data CosetsPage { position: Size, left: List<Coset>, right: List<Coset> }
+pub type CosetsPage {
+  pub readonly position: Size,
+  pub readonly left: List<Coset>,
+  pub readonly right: List<Coset>,
+}
 
 pub type Page = list(ListPage) | subgroup(SubgroupPage) | cosets(CosetsPage)
 
@@ -91,7 +96,29 @@ pub fn App.follow(edit self, link: Link) {
   @trail.push(destination(@trail[@trail.size - 1].catalog, link))
 }
 
+// The visit is to the subgroup that the link names, and has the right lists for it.
+spec fn answers(visit: Visit, catalog: Catalog, link: Link) -> Bool {
+  lattice = catalog.lattice
+  match link {
+    :subgroup(position) => visit.catalog.value == catalog
+      and visit.page is :subgroup(page)
+      and page.position == position
+      and are_the_maximal(lattice, position, page.maximal)
+      and are_the_conjugates(lattice, position, page.conjugates)
+    :cosets(position) => visit.catalog.value == catalog
+      and visit.page is :cosets(page)
+      and page.position == position
+      and lattice.subgroups.get(position) is some(subgroup)
+      and are_the_cosets(lattice.group, subgroup.members, :left, page.left)
+      and are_the_cosets(lattice.group, subgroup.members, :right, page.right)
+    :quotient(_) => visit.page == :list(ListPage {})
+  }
+}
+
 fn destination(catalog: Frozen<Catalog>, link: Link) -> Visit {
+  claim answers(result, catalog.value, link)
+  claim if link is :quotient(position) { catalog.quotient(position) == result.catalog.value }
+
   match link {
     :subgroup(position) => {
       maximal = catalog.lattice.maximal_in(position)

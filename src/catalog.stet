@@ -43,6 +43,17 @@ spec fn describes(facts: Facts, group: Group, members: Subset) -> Bool {
 }
 
 pub fn Catalog.new(generators: [Permutation]) -> Catalog {
+  claim if generate(generators) returns made {
+    succeeds
+      and result.lattice.group == made.group
+      and result.element_names.size == made.permutations.size
+      and every at, permutation in made.permutations {
+        result.element_names[at] == notation.write(permutation)
+      }
+  } else {
+    fails
+  }
+
   made = generate(generators)
   lattice = Lattice(made.group)
   facts = facts_of(lattice)
@@ -59,6 +70,18 @@ pub fn Catalog.new(generators: [Permutation]) -> Catalog {
 pub fn Catalog.quotient(self, position: Size) -> Catalog? {
   require position < @facts.size
   claim (result is not none) == @facts[position].properties.has(:normal)
+
+  // Each element is named as its own coset, and lists that coset's members.
+  claim if result is some(inner) {
+    quotient(@lattice.group, @lattice.subgroups[position].members) is some(made)
+      and inner.lattice.group == made.group
+      and inner.element_members is some(members)
+      and inner.element_names.size == members.size == made.cosets.size
+      and every at, coset in made.cosets {
+        inner.element_names[at] == @coset_name(position, :left, coset)
+          and members[at] == @names_of(coset.members.list())
+      }
+  }
 
   made = try quotient(@lattice.group, @lattice.subgroups[position].members)
   lattice = Lattice(made.group)

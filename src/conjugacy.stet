@@ -57,18 +57,21 @@ proof fn conjugate_is_unique(group: Group, set: Subset, g: Element, a: Subset, b
 // A subgroup's position, and the simplest element that relabels the original into it.
 pub data Conjugate { position: Size, relabeling: Element }
 
+// Each is what its relabeling gives, every relabeling gives one of them, and none is repeated.
+pub spec fn are_the_conjugates(lattice: Lattice, position: Size, found: [Conjugate]) -> Bool {
+  (every listed in found {
+    leads_to(lattice, position, listed.relabeling, listed.position)
+  })
+    and (every g in 0..lattice.group.order {
+      any listed in found { leads_to(lattice, position, g, listed.position) }
+    })
+    and found.all_distinct(listed => listed.position)
+}
+
 // The conjugates of the subgroup at `position`, starting with itself.
 pub fn conjugates(lattice: Lattice, position: Size) -> List<Conjugate> {
   require position < lattice.subgroups.size
-  claim every listed in result {
-    leads_to(lattice, position, listed.relabeling, listed.position)
-  }
-
-  claim every g in 0..lattice.group.order {
-    any listed in result { leads_to(lattice, position, g, listed.position) }
-  }
-
-  claim result.all_distinct(listed => listed.position)
+  claim are_the_conjugates(lattice, position, result)
 
   var found = List<Conjugate>()
   for relabeling in 0..lattice.group.order {

@@ -46,11 +46,23 @@ pub spec fn is_partition(group: Group, cosets: [Coset]) -> Bool {
   }
 }
 
+// Elements are numbered from the simplest up.
+spec fn is_named_after_first_member(coset: Coset) -> Bool {
+  opaque
+
+  coset.members.has(coset.representative)
+    and every x in 0..coset.representative { not coset.members.has(x) }
+}
+
+pub spec fn are_the_cosets(group: Group, subgroup: Subset, side: Side, cosets: [Coset]) -> Bool {
+  is_partition(group, cosets) and every coset in cosets { is_coset(group, subgroup, side, coset) }
+}
+
 // The first coset is the subgroup itself.
 pub fn cosets_of(group: Group, subgroup: Subset, side: Side) -> List<Coset> {
   proved require is_subgroup(group, subgroup)
-  claim every coset in result { is_coset(group, subgroup, side, coset) }
-  claim is_partition(group, result)
+  claim are_the_cosets(group, subgroup, side, result)
+  claim every coset in result { is_named_after_first_member(coset) }
 
   var cosets = List<Coset>()
   for element in 0..group.order {
@@ -61,6 +73,8 @@ pub fn cosets_of(group: Group, subgroup: Subset, side: Side) -> List<Coset> {
       outside_means_disjoint(group, subgroup, side, coset, fresh)
     }
 
+    prove every x in 0..element { covers(cosets, x) }
+    prove is_named_after_first_member(fresh)
     cosets.push(fresh)
   }
 

@@ -86,14 +86,21 @@ pub spec fn is_maximal(group: Group, inner: Subset, outer: Subset) -> Bool {
   }
 }
 
+pub spec fn are_the_maximal(lattice: Lattice, outer: Size, listed: [Size]) -> Bool {
+  subgroups = lattice.subgroups
+  outer < subgroups.size
+    and listed.all_distinct(inner => inner)
+    and (every inner in listed { inner < subgroups.size })
+    and every inner in 0..subgroups.size {
+      listed.has(inner)
+        == is_maximal(lattice.group, subgroups[inner].members, subgroups[outer].members)
+    }
+}
+
 // The largest proper subgroups of the one at `outer`.
 pub fn Lattice.maximal_in(self, outer: Size) -> List<Size> {
   require outer < @subgroups.size
-  claim every inner in 0..@subgroups.size {
-    result.has(inner) == is_maximal(@group, @subgroups[inner].members, @subgroups[outer].members)
-  }
-
-  claim result.all_distinct(inner => inner)
+  claim are_the_maximal(self, outer, result)
 
   @positions().filter(inner => @is_maximal_in(inner, outer))
 }

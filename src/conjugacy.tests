@@ -1,5 +1,6 @@
-import ./helpers { from_recipe, generated, images, modeled }
+import ./helpers { generated, images, modeled }
 import ./model
+import ./samples { Recipe }
 
 fn normal_orders(text: Str) -> List<Int> {
   lattice = Lattice(generated(text).group)
@@ -14,9 +15,9 @@ test "well-known groups have their known normal subgroups" {
   expect normal_orders("(1234)(5678), (1537)(2846)") == [8, 4, 4, 4, 2, 1]
 }
 
-test "the conjugates are the copies that relabeling points gives" (recipe: model.Recipe) {
+test "the conjugates are the copies that relabeling points gives" (recipe: Recipe) {
   set_time_limit(120s)  // The model is slow on groups of 120.
-  made = from_recipe(recipe)
+  made = generated(recipe.typed())
   lattice = Lattice(made.group)
   elements = made.permutations.map(element => images(element))
   sets = lattice.subgroups.map(subgroup => modeled(made, subgroup.members))

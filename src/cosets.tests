@@ -1,5 +1,6 @@
-import ./helpers { from_recipe, generated, images, modeled }
+import ./helpers { generated, images, modeled }
 import ./model
+import ./samples { Recipe }
 
 test "the left and right cosets of a swap in S3 differ" {
   // The elements are e, (1 2), (1 3), (2 3), (1 2 3) and (1 3 2).
@@ -11,8 +12,8 @@ test "the left and right cosets of a swap in S3 differ" {
     == [[0, 1], [2, 5], [3, 4]]
 }
 
-test "the cosets match the model" (recipe: model.Recipe, first: u8, second: u8, side: Side) {
-  made = from_recipe(recipe)
+test "the cosets match the model" (recipe: Recipe, first: u8, second: u8, side: Side) {
+  made = generated(recipe.typed())
   subgroup = span.span(made.group, [first % made.group.order, second % made.group.order])
   set = modeled(made, subgroup)
   expected = made.permutations.map(g => match side {

@@ -1,5 +1,6 @@
-import ./helpers { from_recipe, generated, images, modeled }
+import ./helpers { generated, images, modeled }
 import ./model
+import ./samples { Recipe }
 
 test "S4's largest proper subgroups are A4, three D4s and four S3s" {
   lattice = Lattice(generated("(12), (1234)").group)
@@ -10,11 +11,9 @@ test "S4's largest proper subgroups are A4, three D4s and four S3s" {
 
 expect Lattice(generated("e").group).maximal_in(whole_group).is_empty()
 
-test "the subgroups, their generators and what's below each match the model" (
-  recipe: model.Recipe,
-) {
+test "the subgroups, their generators and what's below each match the model" (recipe: Recipe) {
   set_time_limit(120s)  // The model is slow on groups of 120.
-  made = from_recipe(recipe)
+  made = generated(recipe.typed())
   lattice = Lattice(made.group)
   elements = made.permutations.map(element => images(element))
   expected = model.subgroups(elements)

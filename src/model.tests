@@ -1,41 +1,71 @@
-// A slow, plain version of the spec, which calls none of the program's code. A permutation is a
-// list of images, with points numbered from 0, and a set of them is a sorted list.
+// A slow, plain version of the spec, which calls none of the program's code. A set of permutations
+// is a sorted list.
 
+// A permutation is its list of images, as far as the last point that moves. Points start at 0.
 pub type Images = List<Int>
 
-pub const point_count = 6
-pub type SmallPoint = Int where 0 <= it < point_count
-pub type Swaps = List<(SmallPoint, SmallPoint)> where it.size <= 5
+pub const identity: Images = []
 
-// Up to three permutations. Five swaps are enough to make any permutation of six points.
-pub type Recipe = List<Swaps> where 1 <= it.size <= 3
-
-pub fn from_swaps(swaps: Swaps) -> Images {
-  var images = List.filled_by(point_count, point => Int(point))
-  for (a, b) in swaps { images.swap(a, b) }
+fn trimmed(take images: Images) -> Images {
+  while images.last() == images.size - 1 { _ = images.pop() }
   images
 }
 
-// What a student would type for these permutations.
-pub fn typed(recipe: Recipe) -> Text {
-  recipe
-    .map(swaps => {
-      var text = "()"
-      for (a, b) in swaps {
-        if a != b { text.add("({a + 1} {b + 1})") }
-      }
+fn image(permutation: Images, point: Int) -> Int { permutation.get(point) else point }
 
-      text
-    })
-    .join(", ")
+pub fn combine(a: Images, b: Images) -> Images {
+  trimmed(List.filled_by(max(a.size, b.size), point => image(a, image(b, point))))
 }
 
-pub fn combine(a: Images, b: Images) -> Images { b.map(point => a[point]) }
+// Reads "e" or a product of cycles, such as "(1 2)(2 3 4)".
+pub fn read(text: Str) -> Images {
+  var product = identity
+  for cycle in text.split('(').list()[1..] {
+    points = cycle.trim_suffix(")").words().map(word => word.to_int() else panic("a bad point"))
+    var images = List.filled_by(points.max() else 0, point => Int(point))
+    for at, point in points { images[point - 1] = points[(at + 1) % points.size] - 1 }
+    product = combine(product, images)
+  }
+
+  product
+}
+
+pub fn read_all(text: Str) -> List<Images> { text.split(',').map(part => read(part)) }
+
+// Each cycle starts at its lowest point, and its points are numbered from 1.
+pub fn cycles(permutation: Images) -> List<List<Int>> {
+  var found = List<List<Int>>()
+  for start in 0..permutation.size {
+    var cycle: List<Int> = [start + 1], point = permutation[start]
+    while point != start {
+      cycle.push(point + 1)
+      point = permutation[point]
+    }
+
+    if cycle.size > 1 and cycle.min() == start + 1 { found.push(cycle) }
+  }
+
+  found
+}
+
+pub fn write(permutation: Images) -> Text {
+  if permutation == identity { return "e" }
+  var text = ""
+  for cycle in cycles(permutation) {
+    for at, point in cycle {
+      text.add(if at == 0 { "({point}" } else { " {point}" })
+    }
+
+    text.add(")")
+  }
+
+  text
+}
 
 // Combines every pair until nothing new appears. Returns none once there are more than 120.
 pub fn combinations(generators: [Images]) -> List<Images>? {
   var all = Set.of(generators)
-  all.add(from_swaps([]))
+  all.add(identity)
   while all.size <= 120 {
     known = all.keys()
     for a in known {
@@ -51,7 +81,7 @@ pub fn combinations(generators: [Images]) -> List<Images>? {
 // Every subgroup is a join of cyclic ones, so this joins those until nothing new appears.
 pub fn subgroups(group: [Images]) -> List<List<Images>> {
   var generators_of = Map<List<Images>, List<Images>>()
-  generators_of[[from_swaps([])]] = []
+  generators_of[[identity]] = []
   for element in group {
     for generators in generators_of.values() {
       more = generators + [element]
@@ -63,8 +93,8 @@ pub fn subgroups(group: [Images]) -> List<List<Images>> {
 }
 
 // The same set as `combinations`, found faster by making longer and longer products.
-fn words_in(generators: [Images]) -> List<Images> {
-  var all = Set<Images>(), pending: List<Images> = [from_swaps([])]
+pub fn words_in(generators: [Images]) -> List<Images> {
+  var all = Set<Images>(), pending: List<Images> = [identity]
   while pending.pop() is some(word) {
     if all.add(word) {
       pending.append(generators.map(generator => combine(generator, word)))
@@ -89,9 +119,9 @@ pub fn maximal(all: [List<Images>], outer: [Images]) -> List<List<Images>> {
 pub fn relabeled(set: [Images], labels: Images) -> List<Images> {
   set
     .map(permutation => {
-      var renamed = from_swaps([])
-      for point, image in permutation { renamed[labels[point]] = labels[image] }
-      renamed
+      var renamed = List.filled_by(max(permutation.size, labels.size), point => Int(point))
+      for p, q in permutation { renamed[image(labels, p)] = image(labels, q) }
+      trimmed(renamed)
     })
     .sorted()
 }

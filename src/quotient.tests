@@ -1,6 +1,7 @@
-import ./helpers { from_recipe, generated, images, modeled }
+import ./helpers { generated, images, modeled }
 import ./lattice { Lattice }
 import ./model
+import ./samples { Recipe }
 
 test "S4 has quotients of order 1, 2, 6 and 24, and no others" {
   lattice = Lattice(generated("(12), (1234)").group)
@@ -8,9 +9,9 @@ test "S4 has quotients of order 1, 2, 6 and 24, and no others" {
   expect quotients.map(made => Int(made.group.order)) == [1, 2, 6, 24]
 }
 
-test "only normal subgroups have quotients, whose cosets multiply as sets" (recipe: model.Recipe) {
+test "only normal subgroups have quotients, whose cosets multiply as sets" (recipe: Recipe) {
   set_time_limit(120s)  // The model is slow on groups of 120.
-  made = from_recipe(recipe)
+  made = generated(recipe.typed())
   elements = made.permutations.map(element => images(element))
   for subgroup in Lattice(made.group).subgroups {
     found = quotient(made.group, subgroup.members)

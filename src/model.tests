@@ -135,3 +135,33 @@ pub fn left_coset(g: Images, set: [Images]) -> List<Images> { set.map(h => combi
 pub fn right_coset(set: [Images], g: Images) -> List<Images> {
   set.map(h => combine(h, g)).sorted()
 }
+
+pub fn order_of(element: Images) -> Int { words_in([element]).size }
+
+// The ones that move the fewest points come first, and then those with the lowest cycles.
+pub fn simplest_first(set: [Images]) -> List<Images> {
+  set.sorted_by(element => (cycles(element).sum(cycle => cycle.size), cycles(element)))
+}
+
+// A Sylow subgroup's order has one prime factor, which its index doesn't have.
+fn is_sylow(order: Int, index: Int) -> Bool {
+  divisors = List.filled_by(order - 1, at => at + 2).filter(divisor => order % divisor == 0)
+  order > 1 and divisors.all(divisor => divisor % divisors[0] == 0) and order.gcd(index) == 1
+}
+
+pub fn is_abelian(set: [Images]) -> Bool {
+  set.all(a => set.all(b => combine(a, b) == combine(b, a)))
+}
+
+// `all` is the group's subgroups.
+pub fn labels(group: [Images], all: [List<Images>], set: [Images]) -> Text {
+  tests = [
+    ("normal", group.all(g => relabeled(set, g) == set)),
+    ("abelian", is_abelian(set)),
+    ("cyclic", set.any(element => order_of(element) == set.size)),
+    ("maximal", all.count(other => is_inside(set, other)) == 1),
+    ("Sylow", is_sylow(set.size, group.size / set.size)),
+  ]
+
+  tests.filter(((_, holds)) => holds).map(((label, _)) => label).join(" ")
+}

@@ -1,0 +1,110 @@
+// A student at a terminal, who knows only what she reads on its screen.
+import extra/term_ui as ui
+import extra/tui
+import ./app { App }
+import ./view
+
+pub const down = "\x1b[B"
+pub const escape = "\x1b"
+
+pub type Student { app: App, session: ui.Session, size: (Int, Int) }
+
+// She starts by pasting her permutations.
+pub fn Student.new(typed: Str, size: (Int, Int) = (80, 24)) -> Student {
+  var student = Student { app: App.new(), session: ui.Session.new(size), size }
+  student.press("\x1b[200~{typed}\x1b[201~\r")
+  student
+}
+
+pub fn Student.press(edit self, keys: Str) { @session.send_keys(keys, uses_alt: false) }
+
+pub fn Student.look(edit self) -> tui.Frame {
+  @session.render((edit provider) => with ui.View = edit provider { view.show(edit @app) })
+}
+
+// Enlarges the terminal until nothing is cut short or needs scrolling.
+pub fn Student.read_whole(edit self) -> Screen {
+  loop {
+    text = @look().text()
+    (columns, rows) = @size
+    if text.contains("…") {
+      @size = (columns + columns / 4, rows)
+    } else if text.contains("┃") {
+      @size = (columns, rows + rows / 4)
+    } else {
+      return Screen { lines: text.lines().map(line => "{line}") }
+    }
+
+    expect columns < 1000 and rows < 1000  // Something is cut short however much room it has.
+    @session.resize(@size)
+  }
+}
+
+pub data Screen { lines: List<Text> }
+
+// The lines are those inside the border.
+pub data Panel { title: Text, lines: List<List<Char>> }
+
+// The panels, in reading order.
+pub fn Screen.panels(self) -> List<Panel> {
+  grid = @lines.map(line => line.char_list())
+  var panels = List<Panel>()
+  for top, line in grid {
+    for left, cell in line {
+      if cell != '╭' { continue }
+      right = left + (line[left..].find('╮') else panic("a panel has no right edge"))
+      height = grid[top..].find_where(below => below.get(left) == '╰')
+        else panic("a panel has no bottom edge")
+      panels.push(Panel {
+        title: text_of(line[left + 1..right].filter(c => c != '─')),
+        lines: grid[top + 1..top + height].map(inner => copy inner[left + 1..right]),
+      })
+    }
+  }
+
+  panels
+}
+
+fn text_of(cells: [Char]) -> Text {
+  var text = ""
+  for cell in cells { text.push_char(cell) }
+  text.trim()
+}
+
+// A row's cells, by the titles of their columns.
+pub type Row = Map<Text, Text>
+
+// Reads a table, each of whose columns starts where its title does.
+pub fn Panel.rows(self) -> List<Row> {
+  header = @lines[0]
+  var edges: List<Int> = [0]
+  for at in 1..header.size {
+    if header[at - 1] == ' ' and header[at] != ' ' { edges.push(at) }
+  }
+
+  edges.push(header.size)
+  filled = @lines[1..].filter(line => line[0] != ' ')
+  filled.map(line => Map.of_pairs(List.filled_by(edges.size - 1, at => {
+    (text_of(header[edges[at]..edges[at + 1]]), text_of(line[edges[at]..edges[at + 1]]))
+  })))
+}
+
+// Reads a panel of elements, with each section on one line, such as "order 2: (1 2), (1 3)".
+pub fn Panel.sections(self) -> List<Text> {
+  var sections = List<Text>()
+  for cells in @lines {
+    line = text_of(cells).words().list().join(" ")  // Headings are padded to line up.
+    if edit sections.last() is some(section) and is_unfinished(section) {
+      section.add(" {line}")
+    } else if not line.is_empty() {
+      sections.push(line)
+    }
+  }
+
+  sections
+}
+
+fn is_unfinished(section: Str) -> Bool {
+  names = section.cut(':').1 else return true
+  names.is_empty() or names.ends_with(",") or names.count("(") > names.count(")")
+}

@@ -136,6 +136,14 @@ pub fn right_coset(set: [Images], g: Images) -> List<Images> {
   set.map(h => combine(h, g)).sorted()
 }
 
+// How multiplying by g rearranges the left cosets.
+pub fn action_on(cosets: [List<Images>], g: Images) -> Images {
+  trimmed(cosets.map(coset => {
+    moved = combine(g, coset[0])
+    Int(cosets.find_where(other => other.has(moved)) else panic("the cosets cover the group"))
+  }))
+}
+
 pub fn order_of(element: Images) -> Int { words_in([element]).size }
 
 // The ones that move the fewest points come first, and then those with the lowest cycles.

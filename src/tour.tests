@@ -10,6 +10,10 @@ type Expected {
   origin: Text,
   // Each element's name, from the simplest up.
   names: Map<Images, Text>,
+  // In a quotient, the names of each coset's members.
+  members: Map<Images, Text> = Map(),
+  // How many quotients were taken to get here.
+  depth: Size = 0,
 }
 
 fn Expected.new(typed: Str) -> Expected {
@@ -39,8 +43,39 @@ fn Expected.write(self, set: [Images]) -> Text {
   @names.keys().filter(element => set.has(element)).map(element => @names[element]).join(", ")
 }
 
+// A coset goes by its simplest member.
+type Coset { first: Images, set: List<Images> }
+
+fn Expected.cosets(self, coset_of: fn(Images) -> List<Images>) -> List<Coset> {
+  var first_in = Map<List<Images>, Images>()
+  for element, _ in @names { _ = first_in.get_or_insert(coset_of(element), element) }
+  first_in.map((set, first) => Coset { first, set })
+}
+
+// Multiplying by a coset rearranges the cosets, so a quotient is a group of permutations too.
+fn Expected.quotient(self, divisor: Str, normal: [Images]) -> Expected {
+  cosets = @cosets(g => model.left_coset(g, normal))
+  var inner = Expected {
+    name: if @depth == 0 { "G/{divisor}" } else { "({@name})/{divisor}" },
+    origin: "made of the cosets of {divisor} in {@name}",
+    names: Map(),
+    depth: @depth + 1,
+  }
+
+  sets = cosets.map(coset => coset.set)
+  for coset in cosets {
+    element = model.action_on(sets, coset.first)
+    inner.names[element] = @names[coset.first] + divisor
+    inner.members[element] = @write(coset.set)
+  }
+
+  inner
+}
+
 // A row in the list of all subgroups, and the elements that its generators produce.
 type Listed { row: Row, set: List<Images> }
+
+fn Listed.is_normal(self) -> Bool { @row["Properties"].contains("normal") }
 
 fn headline(name: Str, subgroup: Listed) -> Text {
   kind = subgroup.row["Type"]
@@ -58,7 +93,7 @@ fn check_list(screen: Screen, group: Expected) -> List<Listed> {
   expect panel.title == all.size.with_noun("subgroup", "subgroups")
   expect screen.lines[1] == "{headline(group.name, list[0])}, {group.origin}"
   for at, listed in list {
-    expect listed.row["Name"] == "H{at + 1}"
+    expect listed.row["Name"] == ["H", "J", "L", "M", "N"][group.depth % 5] + "{at + 1}"
     expect listed.row["Order"] == "{listed.set.size}"
     expect listed.row["Properties"] == model.labels(elements, all, listed.set)
   }
@@ -83,6 +118,11 @@ fn check_subgroup(screen: Screen, group: Expected, list: [Listed], opened: Liste
 fn element_sections(group: Expected, opened: Listed) -> List<Text> {
   var sections: List<Text> = ["generators: {opened.row["Generators"]}"]
   members = group.names.keys().filter(a => opened.set.has(a)).sorted_by(a => model.order_of(a))
+  if group.depth > 0 {
+    return sections
+      + members.map(a => "{group.names[a]}, order {model.order_of(a)}: {group.members[a]}")
+  }
+
   for order, alike in members.group_by(a => model.order_of(a)) {
     sections.push("order {order}: {group.write(alike)}")
   }
@@ -116,29 +156,97 @@ fn check_conjugates(panel: Panel, group: Expected, list: [Listed], opened: Liste
     == if rows.size == 1 { "No conjugate but itself" } else { "{rows.size} conjugates" }
 }
 
-// Checks the list, and the page of each subgroup that `is_chosen` picks, given how many there are.
-fn tour(edit student: Student, group: Expected, is_chosen: fn(Size) -> Bool) {
+fn check_cosets(screen: Screen, group: Expected, opened: Listed) {
+  name = opened.row["Name"]
+  left = group.cosets(g => model.left_coset(g, opened.set))
+  right = group.cosets(g => model.right_coset(opened.set, g))
+  count = left.size.with_noun("coset", "cosets")
+  size = opened.set.size.with_noun("element", "elements")
+  expect screen.lines[1] == "{name} splits {group.name} into {count} of {size}"
+  expect screen.lines[2].contains(
+    if opened.is_normal() { "{name} is normal" } else { "{name} isn't normal" }
+  )
+
+  panels = screen.panels()
+  expect panels.map(panel => panel.title) == ["Left cosets", "Right cosets"]
+  expect panels[0].sections() == coset_sections(group, left, right, g => g + name)
+  expect panels[1].sections() == coset_sections(group, right, left, g => name + g)
+}
+
+fn coset_sections(
+  group: Expected,
+  cosets: [Coset],
+  other_side: [Coset],
+  name: fn(Str) -> Text,
+) -> List<Text> {
+  cosets.map(coset => {
+    mark = if other_side.has(coset) { "" } else { "*" }
+    "{name(group.names[coset.first])}{mark}: {group.write(coset.set)}"
+  })
+}
+
+// Checks the list, and the page, cosets and quotient of each subgroup that `choose` picks. It gets
+// the list, and returns positions in it.
+fn tour(
+  edit student: Student,
+  group: Expected,
+  last_depth: Size,
+  choose: fn([Listed]) -> List<Int>,
+) {
   list = check_list(student.read_whole(), group)
-  for listed in list {
-    if is_chosen(list.size) {
+  chosen = choose(list)
+  for at, listed in list {
+    if chosen.has(at) {
       student.press("\r")
-      check_subgroup(student.read_whole(), group, list, listed)
-      student.press(escape)
+      page = student.read_whole()
+      check_subgroup(page, group, list, listed)
+      if not listed.is_normal() {
+        student.press("/")
+        expect student.read_whole() == page
+      } else if group.depth < last_depth {
+        student.press("/")
+        tour(edit student, group.quotient(listed.row["Name"], listed.set), last_depth, choose)
+        student.press(escape)
+      }
+
+      student.press("c")
+      check_cosets(student.read_whole(), group, listed)
+      student.press(escape + escape)
     }
 
     student.press(down)
   }
 }
 
+fn all_of(list: [Listed]) -> List<Int> { List.filled_by(list.size, at => Int(at)) }
+
 test "every screen of each sample says what the model does" {
   set_time_limit(120s)
   typed = each(Sample.all).typed
   var student = Student(typed)
-  tour(edit student, Expected(typed), _ => true)
+  tour(edit student, Expected(typed), last_depth: 0, all_of)
 }
 
-test "a few screens of any group say what the model does" (recipe: Recipe, seed: u32) {
+test "so does every screen of the small samples' quotients, and of their quotients" {
+  set_time_limit(120s)
+  typed = each(Sample.all.filter(sample => sample.order <= 24)).typed
+  var student = Student(typed)
+  tour(edit student, Expected(typed), last_depth: 2, all_of)
+}
+
+test "so do a few screens of any group, down through two quotients" (recipe: Recipe, seed: u32) {
   set_time_limit(120s)
   var student = Student(recipe.typed()), rng = random.new(seed)
-  tour(edit student, Expected(recipe.typed()), count => rng.below(count) < 2)
+  tour(edit student, Expected(recipe.typed()), last_depth: 2, list => {
+    normal = all_of(list).filter(at => list[at].is_normal())
+    [rng.below(list.size), normal[rng.below(normal.size)]]
+  })
+}
+
+test "so does a chain of quotients that's long enough for the letters to start again" {
+  var student = Student("(1 2), (1 2 3)", size: (120, 40))
+
+  // a swap's, and the trivial one
+  (of_a_swap, trivial) = (2, 5)
+  tour(edit student, Expected("(1 2), (1 2 3)"), last_depth: 6, _ => [of_a_swap, trivial])
 }

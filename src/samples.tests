@@ -29,6 +29,13 @@ test "the model gives each sample its known order" {
   expect model.combinations(model.read_all(sample.typed)) == sample.elements()
 }
 
+// The symmetries of a polygon, whose elements take a lot of room to write.
+pub fn polygon(corners: Size) -> Text {
+  rotation = List.filled_by(corners, at => "{at + 1}").join(" ")
+  reflection = List.filled_by(corners / 2, at => "({at + 1} {corners - at})").join("")
+  "({rotation}), {reflection}"
+}
+
 pub type SmallPoint = Int where 1 <= it <= 6
 
 // Five swaps are enough to make any permutation of six points.

@@ -6,21 +6,30 @@ import ./view
 
 pub const down = "\x1b[B"
 pub const escape = "\x1b"
+const scrollbar = "┃"
+
+// The keys that paste some text, and then press Enter.
+pub fn pasted(text: Str) -> Text { "\x1b[200~{text}\x1b[201~\r" }
 
 pub type Student { app: App, session: ui.Session, size: (Int, Int) }
 
 // She starts by pasting her permutations.
 pub fn Student.new(typed: Str, size: (Int, Int) = (80, 24)) -> Student {
   var student = Student { app: App.new(), session: ui.Session.new(size), size }
-  student.press("\x1b[200~{typed}\x1b[201~\r")
+  student.press(pasted(typed))
   student
 }
 
 pub fn Student.press(edit self, keys: Str) { @session.send_keys(keys, uses_alt: false) }
 
-pub fn Student.look(edit self) -> tui.Frame {
+fn Student.look(edit self) -> tui.Frame {
   @session.render((edit provider) => with ui.View = edit provider { view.show(edit @app) })
 }
+
+pub fn Student.read(edit self) -> Screen { Screen(@look().text()) }
+
+// The name of the subgroup that's selected.
+pub fn Student.selection(edit self) -> Text { ui.highlighted_text(@look()).cut(' ').0 }
 
 // Enlarges the terminal until nothing is cut short or needs scrolling.
 pub fn Student.read_whole(edit self) -> Screen {
@@ -29,18 +38,22 @@ pub fn Student.read_whole(edit self) -> Screen {
     (columns, rows) = @size
     if text.contains("…") {
       @size = (columns + columns / 4, rows)
-    } else if text.contains("┃") {
+    } else if text.contains(scrollbar) {
       @size = (columns, rows + rows / 4)
     } else {
-      return Screen { lines: text.lines().map(line => "{line}") }
+      return Screen(text)
     }
 
-    expect columns < 1000 and rows < 1000  // Something is cut short however much room it has.
+    expect columns < 2000 and rows < 2000  // Something is cut short however much room it has.
     @session.resize(@size)
   }
 }
 
 pub data Screen { lines: List<Text> }
+
+fn Screen.new(text: Str) -> Screen {
+  Screen { lines: text.lines().map(line => line.replace(scrollbar, " ")) }
+}
 
 // The lines are those inside the border.
 pub data Panel { title: Text, lines: List<List<Char>> }
@@ -71,19 +84,25 @@ fn text_of(cells: [Char]) -> Text {
   text.trim()
 }
 
+// The lines, with one space between their words.
+pub fn Panel.texts(self) -> List<Text> {
+  @lines.map(line => text_of(line).words().list().join(" "))
+}
+
 // A row's cells, by the titles of their columns.
 pub type Row = Map<Text, Text>
 
 // Reads a table, each of whose columns starts where its title does.
 pub fn Panel.rows(self) -> List<Row> {
-  header = @lines[0]
+  top = @lines.find_where(line => text_of(line).starts_with("Name")) else panic("it has no table")
+  header = @lines[top]
   var edges: List<Int> = [0]
   for at in 1..header.size {
     if header[at - 1] == ' ' and header[at] != ' ' { edges.push(at) }
   }
 
   edges.push(header.size)
-  filled = @lines[1..].filter(line => line[0] != ' ')
+  filled = @lines[top + 1..].filter(line => line[0] != ' ')
   filled.map(line => Map.of_pairs(List.filled_by(edges.size - 1, at => {
     (text_of(header[edges[at]..edges[at + 1]]), text_of(line[edges[at]..edges[at + 1]]))
   })))
@@ -92,8 +111,7 @@ pub fn Panel.rows(self) -> List<Row> {
 // Reads a panel of elements, with each section on one line, such as "order 2: (1 2), (1 3)".
 pub fn Panel.sections(self) -> List<Text> {
   var sections = List<Text>()
-  for cells in @lines {
-    line = text_of(cells).words().list().join(" ")  // Headings are padded to line up.
+  for line in @texts() {
     if edit sections.last() is some(section) and is_unfinished(section) {
       section.add(" {line}")
     } else if not line.is_empty() {

@@ -3,10 +3,10 @@ import extra/tui
 import ./helpers { images }
 import ./model
 import ./notation
+import ./samples { polygon }
+import ./student { down, escape, pasted }
 
-const down = "\x1b[B"
 const end = "\x1b[F"
-const escape = "\x1b"
 const s4 = "(1 2), (1 2 3 4)\r"
 
 fn frame_after(keys: Str, size: (Int, Int) = (80, 24)) -> tui.Frame {
@@ -215,22 +215,15 @@ test "a generator that's longer than the screen hides nothing, and scrolls to it
   expect scrolled.contains("600)") and scrolled.contains("order 1: e")
 }
 
-// The keys that paste the symmetries of a polygon, which are a rotation and a reflection.
-fn polygon(corners: Size) -> Text {
-  rotation = List.filled_by(corners, at => "{at + 1}").join(" ")
-  reflection = List.filled_by(corners / 2, at => "({at + 1} {corners - at})").join("")
-  "\x1b[200~({rotation}), {reflection}\x1b[201~\r"
-}
-
 test "long relabelings leave room for the largest proper subgroups" {
   (corners, number, below) = each((24, 29, [43, 49, 61]), (60, 87, [119, 134, 164]))
-  screen = screen_after(polygon(corners) + down.repeat(number - 1) + "\r")
+  screen = screen_after(pasted(polygon(corners)) + down.repeat(number - 1) + "\r")
   expect screen.contains("╭ 3 largest proper subgroups ") and screen.contains("│H{number} e ")
   for inner in below { expect screen.contains("│H{inner} 2 C2 ") }
 }
 
 test "a relabeling is shown in full where there's room for it" {
-  screen = screen_after(polygon(24) + down.repeat(28) + "\r", size: (120, 24))
+  screen = screen_after(pasted(polygon(24)) + down.repeat(28) + "\r", size: (120, 24))
   expect screen.contains("│H30 (1 2 3 4 5 6 7 8 9 10 11 12 13 14 15 16 17 18 19 20 21 22 23 24) ")
   expect screen.contains("│H43 2 C2 ")
 }

@@ -1,0 +1,141 @@
+// What the lists' rows show when room is short or a filter is on, and where they lead. These go by
+// the full, unfiltered screens, which tour.tests compares with the model.
+import ./samples { Sample, polygon }
+import ./student { Row, Screen, Student, down, escape }
+
+// A row may end early in an ellipsis, but not before its name, order and type.
+fn check_row(shown: Str, whole: Row) {
+  (start, after_ellipsis) = shown.cut_text("…")
+  if after_ellipsis is none {
+    expect shown == text_of(whole, whole.keys())
+  } else {
+    expect text_of(whole, whole.keys()).starts_with(start)
+    expect start.starts_with(text_of(whole, ["Name", "Order", "Type"]))
+  }
+}
+
+fn text_of(row: Row, columns: [Text]) -> Text {
+  row
+    .filter_map((column, cell) => if columns.has(column) and not cell.is_empty() {
+      cell
+    } else {
+      none
+    })
+    .join(" ")
+}
+
+// Steps through both of a subgroup's lists at 80 by 24, and opens each row.
+fn check_lists(edit cramped: Student, edit roomy: Student) {
+  whole_panels = roomy.read_whole().panels()
+  for pane in 1..=2 {
+    expect cramped.read().panels()[pane].title == whole_panels[pane].title
+    for whole in whole_panels[pane].rows() {
+      name = whole["Name"]
+      expect cramped.selection() == name
+      screen = cramped.read()
+      shown = screen.panels()[pane].texts().filter(line => line.starts_with("{name} "))
+      expect shown.size == 1
+      check_row(shown[0], whole)
+
+      cramped.press("\r")
+      expect is_page_of(cramped.read(), name)
+      cramped.press(if is_page_of(screen, name) { down } else { escape + down })
+    }
+
+    cramped.press("\t")
+  }
+}
+
+fn is_page_of(screen: Screen, name: Str) -> Bool {
+  screen.lines[1].cut(' ').0.trim_suffix(",") == name
+}
+
+fn check_subgroups(typed: Str, numbers: [Int]) {
+  var cramped = Student(typed), roomy = Student(typed), selected = 1
+  for number in numbers {
+    keys = down.repeat(number - selected) + "\r"
+    selected = number
+    cramped.press(keys)
+    roomy.press(keys)
+    check_lists(edit cramped, edit roomy)
+    cramped.press(escape)
+    roomy.press(escape)
+  }
+}
+
+test "at 80 by 24, each largest proper subgroup and conjugate can be read and opened" {
+  set_time_limit(120s)
+  (corners, count) =
+    each((4, 10), (9, 16), (10, 22), (11, 14), (12, 34), (13, 16), (14, 28), (24, 68))
+  check_subgroups(polygon(corners), List.filled_by(count, at => at + 1))
+}
+
+test "so can those with the longest relabelings" {
+  set_time_limit(120s)
+  check_subgroups(polygon(60), [1, 87, 119])
+}
+
+test "so can those with the longest type, which is C6×C2×C2×C2×C2's C2×C2×C2×C2×C2" {
+  set_time_limit(120s)
+  check_subgroups("(1 2), (3 4), (5 6), (7 8), (9 10)(11 12 13)", [1])
+}
+
+type Bound = Int where 0 <= it <= 25
+
+table Label | key: Str | word: Str {
+  normal    | "n"      | "normal"
+  abelian   | "a"      | "abelian"
+  cyclic    | "c"      | "cyclic"
+  maximal   | "m"      | "maximal"
+  sylow     | "s"      | "Sylow"
+}
+
+type Step = label(Label) | orders(Bound?, Bound?) | clear | open_next
+type Steps = List<Step> where it.size <= 8
+
+test "whichever filter keys are pressed, the rows are those that match" (steps: Steps) {
+  var reader = Student(Sample.s4.typed), presses = List<Label>(), least = 1, most = 24
+  all = reader.read_whole().panels()[0].rows()
+  for step in steps {
+    match step {
+      :label(label) => {
+        reader.press(label.key)
+        presses.push(label)
+      }
+      :orders(from, to) => {
+        reader.press("o{from.map(n => "{n}") else ""}-{to.map(n => "{n}") else ""}\r")
+        if to is some(last) and last < (from else 1) {
+          reader.press(escape)  // It's refused, so the dialog is still open.
+        } else {
+          (least, most) = (from else 1, to else 24)
+        }
+      }
+      :clear => {
+        reader.press("x")
+        (presses, least, most) = ([], 1, 24)
+      }
+      :open_next => {
+        reader.press(down)
+        name = reader.selection()
+        if not name.is_empty() {
+          reader.press("\r")
+          expect is_page_of(reader.read(), name)
+          reader.press(escape)
+        }
+      }
+    }
+
+    expected = all.filter(row => least <= order_in(row) <= most and has_wanted_labels(row, presses))
+    expect reader.read_whole().panels()[0].rows() == expected
+  }
+}
+
+fn order_in(row: Row) -> Int { row["Order"].to_int() else panic("an order isn't a number") }
+
+fn has_wanted_labels(row: Row, presses: [Label]) -> Bool {
+  Label.all.all(label => match presses.count(pressed => pressed == label) % 3 {
+    0 => true
+    1 => row["Properties"].contains(label.word)
+    else => not row["Properties"].contains(label.word)
+  })
+}

@@ -1,6 +1,6 @@
 import ./helpers { generated, images, modeled }
 import ./model
-import ./samples { Recipe }
+import ./samples { Recipe, Sample }
 
 test "S4's largest proper subgroups are A4, three D4s and four S3s" {
   lattice = Lattice(generated("(12), (1234)").group)
@@ -25,4 +25,10 @@ test "the subgroups, their generators and what's below each match the model" (re
     expect lattice.maximal_in(at).map(inner => listed[inner]).sorted()
       == model.maximal(expected, listed[at])
   }
+}
+
+test "the subgroups' positions don't depend on which generators were typed" {
+  sample = each(Sample.all)
+  every_element = sample.elements().reversed().map(element => model.write(element)).join(", ")
+  expect Lattice(generated(every_element).group) == Lattice(generated(sample.typed).group)
 }

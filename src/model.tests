@@ -157,9 +157,7 @@ fn is_sylow(order: Int, index: Int) -> Bool {
   order > 1 and divisors.all(divisor => divisor % divisors[0] == 0) and order.gcd(index) == 1
 }
 
-pub fn is_abelian(set: [Images]) -> Bool {
-  set.all(a => set.all(b => combine(a, b) == combine(b, a)))
-}
+fn is_abelian(set: [Images]) -> Bool { set.all(a => set.all(b => combine(a, b) == combine(b, a))) }
 
 // `all` is the group's subgroups.
 pub fn labels(group: [Images], all: [List<Images>], set: [Images]) -> Text {
@@ -172,4 +170,50 @@ pub fn labels(group: [Images], all: [List<Images>], set: [Images]) -> Text {
   ]
 
   tests.filter(((_, holds)) => holds).map(((label, _)) => label).join(" ")
+}
+
+// Whether adding `count` more of the set's members to `chosen` can produce all of it.
+pub fn can_generate(set: [Images], count: Int, chosen: List<Images> = []) -> Bool {
+  if count == 0 { return words_in(chosen) == set }
+  set.any(member => can_generate(set, count - 1, chosen + [member]))
+}
+
+// A familiar name, or a blank. The program goes by how many elements have each order, so this goes
+// by generators and the relations between them.
+pub fn type_name(set: [Images]) -> Text {
+  if is_abelian(set) { return abelian_name(set) }
+  orders = Map.of(set, element => (element, order_of(element)))
+  for a, a_order in orders {
+    for b, b_order in orders {
+      ab = combine(a, b)
+      name: Text = match (set.size, a_order, b_order, orders[ab]) {
+        (6, 2, 2, 3) => "S3"
+        (size, 2, 2, n) if size == 2 * n => "D{n}"
+        (8, 4, 4, 4) => "Q8"
+        (size, n, 4, 4) if size == 2 * n and combine(ab, a) == b => "Dic{n / 2}"
+        (12, 2, 3, 3) => "A4"
+        (24, 2, 3, 4) => "S4"
+        (60, 2, 3, 5) => "A5"
+        (120, 2, 4, 5) => "S5"
+        (20, 5, 4, 4) if combine(b, a) == combine(a, ab) => "F20"
+        (24, 3, 3, 6) if combine(ab, a) == combine(b, ab) => "SL(2,3)"
+        else => continue
+      }
+
+      if words_in([a, b]) == set { return name }
+    }
+  }
+
+  ""
+}
+
+// An element of the highest order splits off as a factor, and so on in the quotient by it.
+fn abelian_name(set: [Images]) -> Text {
+  var chosen = List<Images>(), factors = List<Text>()
+  loop {
+    size_before = words_in(chosen).size
+    chosen.push(set.max_by(member => words_in(chosen + [member]).size) else panic("it's empty"))
+    factors.push("C{words_in(chosen).size / size_before}")
+    if words_in(chosen) == set { return factors.join("×") }
+  }
 }

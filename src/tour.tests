@@ -95,7 +95,10 @@ fn check_list(screen: Screen, group: Expected) -> List<Listed> {
   for at, listed in list {
     expect listed.row["Name"] == ["H", "J", "L", "M", "N"][group.depth % 5] + "{at + 1}"
     expect listed.row["Order"] == "{listed.set.size}"
+    expect listed.row["Type"] == model.type_name(listed.set)
     expect listed.row["Properties"] == model.labels(elements, all, listed.set)
+    expect not model.can_generate(listed.set, listed.row["Generators"].split(',').count() - 1)
+      or listed.set.size == 1
   }
 
   list

@@ -68,7 +68,6 @@ pub fn cosets_of(group: Group, subgroup: Subset, side: Side) -> List<Coset> {
   for element in 0..group.order {
     if cosets.any(coset => coset.members.has(element)) { continue }
     fresh = coset_of(group, subgroup, side, element)
-    prove subgroup.has(identity) and shift(group, side, element, identity) == element
     prove every coset in cosets { are_disjoint(coset, fresh) } by {
       outside_means_disjoint(group, subgroup, side, coset, fresh)
     }

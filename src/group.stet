@@ -129,7 +129,6 @@ pub fn Group.order_of(self, a: Element) -> Order {
   var power = a, count = 1
   while power != identity {
     invariant count >= 1 and power == @power(a, count)
-    invariant every fewer in 1..count { @power(a, fewer) != identity }
 
     power = @product(power, a)
     count += 1

@@ -61,7 +61,6 @@ proof fn largest_is_everything(group: Group, subgroups: [Subgroup]) {
   claim subgroups.size >= 1 and subgroups[0].members == Subset.below(group.order)
 
   everything = Subset.below(group.order)
-  prove is_subgroup(group, everything)
   if subgroups[0].members != everything {
     proper_subset_is_smaller(subgroups[0].members, everything)
   }

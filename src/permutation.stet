@@ -36,7 +36,6 @@ pub fn Permutation.cycle(points: [Point]) -> Permutation? {
         moves.get(points[done]) == (points.get(done + 1) else points[0])
       }
 
-      prove (at + 1) % points.size == if at + 1 < points.size { at + 1 } else { 0 }
       moves[point] = points[(at + 1) % points.size]
     }
   }

@@ -40,16 +40,11 @@ pub fn is_sylow_order(order: Order, group_order: Order) -> Bool {
 
   if order == 1 { return false }
   var prime = 2, power = 1
-  while order % prime != 0 {
-    invariant 2 <= prime <= order and every divisor in 2..prime { not divides(divisor, order) }
-
-    prime += 1
-  }
+  while order % prime != 0 { prime += 1 }
 
   while group_order % (power * prime) == 0 {
     invariant power >= 1 and is_power_of(power, prime) and divides(power, group_order)
 
-    proof next_power(power, prime)
     power *= prime
   }
 

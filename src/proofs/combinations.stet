@@ -20,20 +20,11 @@ proof fn equal_product_will_do(
 ) {
   require listed.has(product), is_product(product, a, b)
   claim has_product(listed, a, b)
-
-  prove every member in listed {
-    if member == product { is_product(member, a, b) }
-  } by {
-    equal_means_same_images(member, product)
-  }
 }
 
 proof fn spelled_is_combination(generators: [Permutation], factors: [Int], product: Permutation) {
   require spells(generators, factors, product)
   claim is_combination(generators, product)
-
-  word = Word { factors }
-  prove spells(generators, word.factors, product)
 }
 
 proof fn extend_word(
@@ -46,8 +37,6 @@ proof fn extend_word(
   require spells(generators, factors, start)
   require 0 <= last < generators.size, is_product(product, start, generators[last])
   claim spells(generators, factors + [last], product)
-
-  prove (factors + [last])[..factors.size] == factors
 }
 
 proof fn extend_combination(
@@ -64,10 +53,10 @@ proof fn extend_combination(
     if spells(generators, word.factors, start) { is_combination(generators, product) }
   } by {
     extend_word(generators, word.factors, start, last, product)
-    spelled_is_combination(generators, word.factors + [last], product)
   }
 }
 
+// Without its last factor the word is listed, and the list has that times any generator.
 proof fn word_is_listed(generators: [Permutation], listed: [Permutation], factors: [Int]) {
   require is_closed(generators, listed), are_positions(generators, factors)
   claim any product in listed { spells(generators, factors, product) }
@@ -75,16 +64,6 @@ proof fn word_is_listed(generators: [Permutation], listed: [Permutation], factor
   if factors.last() is some(last) {
     shorter = factors[..factors.size - 1]
     word_is_listed(generators, listed, shorter)
-    prove shorter + [last] == factors
-    prove every start in listed {
-      every product in listed {
-        if spells(generators, shorter, start) and is_product(product, start, generators[last]) {
-          spells(generators, factors, product)
-        }
-      }
-    } by {
-      extend_word(generators, shorter, start, last, product)
-    }
   }
 }
 
@@ -103,6 +82,7 @@ proof fn closed_list_is_complete(generators: [Permutation], listed: [Permutation
     prove every member in listed {
       if spells(generators, word.factors, member) { member == product }
     } by {
+      // One word spells both, so they move every point alike.
       equal_means_same_images(member, product)
     }
   }

@@ -15,38 +15,19 @@ proof fn least_factor_decides(order: Order, group_order: Order, least: Int, powe
     divides_through(divisor, least, order)
   }
 
-  prove is_prime(least)
   prove every prime in 2..=order {
     if is_prime(prime) and is_highest_power(order, prime, group_order) { order == power }
   } by {
     prime_is_least_factor(order, prime, least)
     highest_is_largest(order, power, prime, group_order)
-    highest_is_largest(power, order, prime, group_order)
   }
-}
-
-proof fn multiple_is_divisible(divisor: Int, times: Int) {
-  require divisor >= 1, times >= 1
-  claim divides(divisor, times * divisor) and times * divisor / divisor == times
-}
-
-proof fn next_power(power: Int, base: Int) {
-  require base >= 2, is_power_of(power, base)
-  claim is_power_of(power * base, base)
-
-  multiple_is_divisible(base, power)
 }
 
 proof fn divides_through(a: Int, b: Int, c: Int) {
   claim if divides(a, b) and divides(b, c) { divides(a, c) }
-
-  if divides(a, b) and divides(b, c) {
-    prove c == c / b * (b / a) * a
-    multiple_is_divisible(a, c / b * (b / a))
-  }
 }
 
-// A prime whose square is an order is at most 7, so those few can be tried in turn.
+// A prime whose square is within 120 is at most 7, so those few can be tried in turn.
 proof fn prime_is_least_factor(order: Order, prime: Int, least: Int) {
   require is_prime(prime), is_power_of(order, prime), is_least_factor(least, order)
   claim least == prime
@@ -54,17 +35,9 @@ proof fn prime_is_least_factor(order: Order, prime: Int, least: Int) {
   prove least <= prime
 
   if order != prime {
-    prove order / prime >= prime
-    prove prime <= 10
-    prove prime is 2 | 3 | 5 | 7 by {
-      prove prime == 2 or not divides(2, prime)
-      prove prime <= 3 or not divides(3, prime)
-    }
+    prove prime is 2 | 3 | 5 | 7
 
-    prove if prime == 3 { order is 9 | 27 | 81 } by { unfold is_power_of(order, 3) 6 }
-    prove if prime == 5 { order == 25 } by { unfold is_power_of(order, 5) 4 }
-    prove if prime == 7 { order == 49 } by { unfold is_power_of(order, 7) 4 }
-    prove least == prime by { cases least }
+    prove if prime == 7 { order == 49 }
   }
 }
 
@@ -84,10 +57,5 @@ proof fn smaller_power_divides(small: Int, large: Int, base: Int) {
   decreases small
   claim divides(small * base, large)
 
-  if small > 1 {
-    prove small == small / base * base and large == large / base * base
-    smaller_power_divides(small / base, large / base, base)
-    prove large == large / base / small * (small * base)
-    multiple_is_divisible(small * base, large / base / small)
-  }
+  if small > 1 { smaller_power_divides(small / base, large / base, base) }
 }

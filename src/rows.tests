@@ -15,13 +15,8 @@ fn check_row(shown: Str, whole: Row) {
 }
 
 fn text_of(row: Row, columns: [Text]) -> Text {
-  row
-    .filter_map((column, cell) => if columns.has(column) and not cell.is_empty() {
-      cell
-    } else {
-      none
-    })
-    .join(" ")
+  cells = columns.filter(column => row.has(column)).map(column => row[column])
+  cells.filter(cell => not cell.is_empty()).join(" ")
 }
 
 // Steps through both of a subgroup's lists at 80 by 24, and opens each row.
@@ -90,10 +85,12 @@ table Label | key: Str | word: Str {
   sylow     | "s"      | "Sylow"
 }
 
-type Step = label(Label) | orders(Bound?, Bound?) | clear | open_next
+type Step = label(Label) | orders(Bound?, Bound?) | clear
 type Steps = List<Step> where it.size <= 8
 
-test "whichever filter keys are pressed, the rows are those that match" (steps: Steps) {
+test "whichever filter keys are pressed, the rows that match are shown and can be opened" (
+  steps: Steps,
+) {
   var reader = Student(Sample.s4.typed), presses = List<Label>(), least = 1, most = 24
   all = reader.read_whole().panels()[0].rows()
   for step in steps {
@@ -114,19 +111,15 @@ test "whichever filter keys are pressed, the rows are those that match" (steps: 
         reader.press("x")
         (presses, least, most) = ([], 1, 24)
       }
-      :open_next => {
-        reader.press(down)
-        name = reader.selection()
-        if not name.is_empty() {
-          reader.press("\r")
-          expect is_page_of(reader.read(), name)
-          reader.press(escape)
-        }
-      }
     }
 
     expected = all.filter(row => least <= order_in(row) <= most and has_wanted_labels(row, presses))
     expect reader.read_whole().panels()[0].rows() == expected
+
+    last = expected.last() else continue
+    reader.press(down.repeat(expected.size) + "\r")
+    expect is_page_of(reader.read(), last["Name"])
+    reader.press(escape)
   }
 }
 

@@ -114,7 +114,7 @@ pub proof fn regroup(group: Group, a: Element, b: Element, c: Element) {
 }
 
 // The product of `count` copies of `a`.
-spec fn Group.power(self, a: Element, count: Int) -> Element {
+pub spec fn Group.power(self, a: Element, count: Int) -> Element {
   require a < @order
   claim result < @order
 

@@ -1,9 +1,11 @@
 // What a subgroup can be labeled as.
+part proofs/properties
+
 import ./conjugacy { is_normal, is_own_only_conjugate }
-import ./group { Group }
+import ./group { Element, Group, identity, max_order, regroup }
 import ./lattice { Lattice, is_maximal, whole_group }
 import ./span { is_generated_by, is_subgroup, span }
-import ./subset { Subset }
+import ./subset { Subset, proper_subset_is_smaller }
 import ./sylow { is_highest_prime_power, is_sylow_order }
 
 pub table Property | label: Str {
@@ -73,8 +75,14 @@ fn is_abelian(group: Group, set: Subset) -> Bool {
 fn is_cyclic(group: Group, set: Subset) -> Bool {
   claim result == has_one_generator(group, set)
 
+  size = set.count()
   for element in 0..group.order {
-    if set.has(element) and span(group, [element]) == set { return true }
+    if not set.has(element) { continue }
+
+    // Spanning is slow, and an element's order rules out all but the generators.
+    order = group.order_of(element)
+    proof order_limits_span(group, set, element, order)
+    if order >= size and span(group, [element]) == set { return true }
   }
 
   false

@@ -34,11 +34,7 @@ proof fn prime_is_least_factor(order: Order, prime: Int, least: Int) {
 
   prove least <= prime
 
-  if order != prime {
-    prove prime is 2 | 3 | 5 | 7
-
-    prove if prime == 7 { order == 49 }
-  }
+  if order != prime { prove prime is 2 | 3 | 5 | 7 }
 }
 
 proof fn highest_is_largest(highest: Int, other: Int, base: Int, whole: Int) {

@@ -27,21 +27,27 @@ Type permutations as cycles, with commas between them, or press Down to pick an 
 | `g`, `?`, `q` | Choose another group, get help, or quit |
 
 ## What's proved
-These hold for every group and quotient that the program builds.
-- Each subgroup is listed exactly once.
-- A subgroup's generators produce exactly its elements.
-- A subgroup is labeled normal just when it has no conjugate but itself, and just then does it have a quotient.
-- Its lists of largest proper subgroups and of conjugates have all of those, once each, and no others.
-- Each element is in exactly one left coset and one right coset.
-- The group's multiplication table agrees with applying its permutations in turn. A quotient's agrees with multiplying any members of its cosets.
-- A filter keeps exactly the subgroups whose listed order and labels match it.
+The proofs start from the permutations, once they've been read.
+- The group has all the products of those permutations, once each, and nothing else. It's refused just when there are more than 120.
+- Its multiplication table agrees with applying its permutations in turn.
 
-The proofs are about the answers that are returned. They don't rule out a panic.
+These hold for every group and quotient that the program builds.
+- Each subgroup is listed exactly once, from the largest down, and the first is the whole group.
+- A subgroup's generators produce exactly its elements, and its order is how many of those there are. An element's order is its least power that's the identity.
+- A subgroup is labeled normal just when it has no conjugate but itself, and just then does it have a quotient.
+- It's labeled abelian just when its elements commute, cyclic just when one element generates it, maximal just when the whole group is the only one above it, and Sylow just when its order is the highest power of a prime that divides the group's.
+- A filter keeps exactly the subgroups that have the size and properties that it asks for.
+- The page that's made for a subgroup holds all of its largest proper subgroups and conjugates, once each, and no others. Each conjugate's "By" element gives that conjugate.
+- The page that's made for its cosets holds each element in exactly one left coset and one right coset.
+- A quotient's elements are the cosets, and its table agrees with multiplying any of their members.
+
+The proofs stop at what the pages hold, before any of it is drawn. They tie each element's name to its own permutation or coset, but don't say that the name is written correctly. They're about the answers that are returned, and don't rule out a panic.
 
 ## What's only checked or tested
 Each multiplication table is checked against the laws of a group when it's built, and the proofs rely on that check.
 
 These are only tested:
-- Reading and writing cycles, and that the group has just the combinations of the permutations that were typed. That is compared with a separate plain model on random groups, as are the subgroups, conjugates, cosets and quotients.
-- The orders, the labels other than normal, and names such as D4, on groups whose answers are well known.
-- The keys, the links between screens, and that the screens show what was worked out.
+- **Reading and writing cycles,** on examples and against a separate plain model.
+- **What the screens say.** Tests read the list, the subgroups' pages and the cosets off the screen, and compare them with the model. That includes the names of elements and cosets, types such as D4, and that no subgroup could have fewer generators. They visit every subgroup of 14 sample groups, among them Q8, three other dicyclic groups, SL(2,3), SL(2,5) and S5. For the samples of up to 24 elements, they also visit every quotient, and every quotient of those. They visit a few such pages of random groups, made from swaps of six points or from a sample's elements.
+- **That an opened subgroup's lists can be read at 80 by 24,** and that each row opens the subgroup that it names, mainly on the symmetries of polygons with up to 60 corners.
+- **The keys,** including that the filter is the one that the student's keys asked for, and going back.

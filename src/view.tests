@@ -106,6 +106,10 @@ test "going back restores the filter, the focus and the selection" {
   expect after.text() == before.text() and ui.highlighted_text(after) == ui.highlighted_text(before)
 }
 
+test "Enter opens the selected conjugate after a look at the cosets" {
+  expect screen_after("{s4}o8\r\r\t{down}c{escape}\r").starts_with("G › H3 › H5 ")
+}
+
 test "Enter opens nothing when no subgroup matches" {
   expect screen_after("{s4}o5\r\r").contains("No subgroup matches")
 }

@@ -195,6 +195,41 @@ test "any walk on any terminal stays on pages that fit their subgroups" (
   }
 }
 
+// The page, the panel that has the focus, and the row that's selected in it.
+fn place(edit app: App, edit session: ui.Session) -> (Size, Text?, Text) {
+  frame = session.render((edit provider) => with ui.View = edit provider { show(edit app) })
+  (app.trail.size, session.focused_name(), ui.highlighted_text(frame))
+}
+
+table Move   | keys: Str {
+  next       | "\t"
+  previous   | "\x1b[Z"
+  lower      | down
+  open       | "\r"
+  cosets     | "c"
+  quotient   | "/"
+  help       | "?"
+  regenerate | "g"
+}
+
+test "however a page is left, Esc comes back to the same panel and row" (
+  example: start.Example,
+  moves: [Move; 12],
+) {
+  var app = App.new(), session = ui.Session.new((80, 24))
+  session.send_keys("{example.permutations}\r{down}\r")
+  for move in moves {
+    before = place(edit app, edit session)
+    session.send_keys(move.keys)
+    has_moved_on = place(edit app, edit session).0 > before.0
+    if has_moved_on or move is :help | :regenerate {
+      session.send_keys(escape)
+      expect place(edit app, edit session) == before
+      if has_moved_on { session.send_keys(move.keys) }
+    }
+  }
+}
+
 // The text between two marks on a screen.
 fn between(screen: Str, before: Str, after: Str) -> Text {
   rest = screen.cut_text(before).1 else panic("the screen doesn't show {before}")

@@ -26,6 +26,7 @@
 - From 80 columns up, the largest proper subgroups always show their names, orders and types in full. A long g is cut short to leave room for those.
 - A coset is named after its member that moves the fewest points, with ties going to the lowest cycles.
 - Filters apply to the list of all subgroups. An opened subgroup's lists are never filtered, and a quotient starts with no filter.
+- Going back returns to the panel and the row that the student left, with her filter. A panel of elements starts from its top again.
 - The trivial subgroup isn't labeled Sylow.
 - Dn has order 2n. Abelian, dihedral and dicyclic groups are named, as are A4, S4, A5, S5, F20 and SL(2,3). Any other has a blank type.
 - Nothing is saved. The exit code is 0 after quitting, 130 after Ctrl-C, and 1 if there's no terminal.

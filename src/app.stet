@@ -1,7 +1,7 @@
 // The program's state, and what the student can do to it. It knows nothing about the screen.
 import ./catalog { Catalog }
 import ./conjugacy { Conjugate, are_the_conjugates, conjugates }
-import ./cosets { Coset, are_the_cosets, cosets_of }
+import ./cosets { Coset, Side, are_the_cosets, cosets_of }
 import ./filter { Filter, Orders }
 import ./combinations { TooLarge }
 import ./group { max_order }
@@ -34,7 +34,7 @@ pub fn ListPage.submit_orders(edit self) {
   }
 }
 
-pub type Pane = maximal | conjugates
+pub type Pane = maximal | conjugates | elements
 
 pub type SubgroupPage {
   pub readonly position: Size,
@@ -42,7 +42,7 @@ pub type SubgroupPage {
   pub readonly conjugates: List<Conjugate>,
   pub selected_maximal: Size = 0,
   pub selected_conjugate: Size = 0,
-  // The list that the student left by, which gets the focus when she comes back.
+  // Where the focus is.
   pub pane: Pane = :maximal,
 }
 
@@ -50,6 +50,8 @@ pub type CosetsPage {
   pub readonly position: Size,
   pub readonly left: List<Coset>,
   pub readonly right: List<Coset>,
+  // Where the focus is.
+  pub side: Side = :left,
 }
 
 pub type Page = list(ListPage) | subgroup(SubgroupPage) | cosets(CosetsPage)

@@ -25,7 +25,7 @@ fn show_page(edit app: App) {
     chosen = match edit visit.page {
       :list(page) => list.show(catalog, edit page)
       :subgroup(page) => subgroup.show(catalog, edit page)
-      :cosets(page) => cosets.show(catalog, page)
+      :cosets(page) => cosets.show(catalog, edit page)
     }
 
     if chosen is some(link) { app.follow(link) }

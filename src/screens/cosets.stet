@@ -4,9 +4,9 @@ import ../app { CosetsPage, Link }
 import ../catalog { Catalog }
 import ../cosets { Coset, Side }
 import ./elements { Section }
-import ./widgets { bold, is_quotient_pressed }
+import ./widgets { bold, is_quotient_pressed, keep_focus }
 
-pub fn show(catalog: Catalog, page: CosetsPage) -> Link? {
+pub fn show(catalog: Catalog, edit page: CosetsPage) -> Link? {
   name = catalog.subgroup_name(page.position)
   count = page.left.size.with_noun("coset", "cosets")
   size = catalog.facts[page.position].order.with_noun("element", "elements")
@@ -21,19 +21,20 @@ pub fn show(catalog: Catalog, page: CosetsPage) -> Link? {
 
   ui.row(() => {
     elements.panel(
-      "left",
+      Side.left.name,
       "Left cosets",
       sections(catalog, page.position, :left, page.left, page.right),
     )
     elements.panel(
-      "right",
+      Side.right.name,
       "Right cosets",
       sections(catalog, page.position, :right, page.right, page.left),
     )
   })
 
+  keep_focus(edit page.side, Side.all, side => side.name)
   if ui.is_pressed(:tab, help: "next") {
-    ui.focus(if ui.has_focus("left") { "right" } else { "left" })
+    ui.focus(if page.side is :left { Side.right.name } else { Side.left.name })
   }
 
   if is_quotient_pressed(catalog, page.position) { :quotient(page.position) } else { none }

@@ -3,7 +3,7 @@ import extra/term_ui as ui
 import ../app { Link, Pane, SubgroupPage }
 import ../catalog { Catalog }
 import ./elements { Section }
-import ./widgets { Field, bold, headline, is_quotient_pressed, property_labels }
+import ./widgets { Field, bold, headline, is_quotient_pressed, keep_focus, property_labels }
 
 // This fits the longest title of the largest proper subgroups, and their names, orders and types.
 const least_maximal_width = 32
@@ -16,24 +16,22 @@ pub fn show(catalog: Catalog, edit page: SubgroupPage) -> Link? {
     Section { heading: "generators:", names: catalog.generator_names(page.position) },
   ]
   sections += element_sections(catalog, page.position)
-  elements.panel("elements", "Generators and elements", sections)
+  elements.panel(Pane.elements.name, "Generators and elements", sections)
 
   var link: Link? = none
   ui.with_size((columns, _) => ui.row(() => {
     left_width = maximal_width(columns, relabeling_width(catalog, page))
     if maximal_panel(catalog, edit page, left_width) {
-      page.pane = :maximal
       link = :subgroup(page.maximal[page.selected_maximal])
     }
 
     if conjugates_panel(catalog, edit page, columns - left_width) {
-      page.pane = :conjugates
       chosen = page.conjugates[page.selected_conjugate].position
       if chosen != page.position { link = :subgroup(chosen) }
     }
   }))
 
-  ui.autofocus(page.pane.name)
+  keep_focus(edit page.pane, Pane.all, pane => pane.name)
   if ui.is_pressed(:char('c'), help: "cosets") { link = :cosets(page.position) }
   if is_quotient_pressed(catalog, page.position) { link = :quotient(page.position) }
   link
@@ -128,7 +126,7 @@ fn conjugates_panel(catalog: Catalog, edit page: SubgroupPage, width: Size) -> B
     )
 
     is_opened = ui.is_pressed(:enter, help: "open")
-    if ui.is_pressed(:tab, help: "next") { ui.focus("elements") }
+    if ui.is_pressed(:tab, help: "next") { ui.focus(Pane.elements.name) }
   })
 
   is_opened

@@ -21,6 +21,13 @@ pub fn is_quotient_pressed(catalog: Catalog, position: Size) -> Bool {
   catalog.facts[position].properties.has(:normal) and ui.is_pressed(:char('/'), help: "quotient")
 }
 
+// The widgets forget the focus when a page is left. So this keeps `focused` up to date, and puts
+// the focus back there when the page is drawn again.
+pub fn keep_focus<T: Plain>(edit focused: T, panels: [T], name_of: fn(T) -> Text) {
+  if panels.first_where(panel => ui.has_focus(name_of(panel))) is some(panel) { focused = panel }
+  ui.autofocus(name_of(focused))
+}
+
 // A column in a table of subgroups.
 pub table Field | title: Str {
   id            | "Name"

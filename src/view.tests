@@ -266,3 +266,8 @@ test "a relabeling is shown in full where there's room for it" {
   expect screen.contains("│H30 (1 2 3 4 5 6 7 8 9 10 11 12 13 14 15 16 17 18 19 20 21 22 23 24) ")
   expect screen.contains("│H43 2 C2 ")
 }
+
+test "a short terminal still lists the largest proper subgroups and the conjugates" {
+  screen = screen_after("{s4}o8\r\r", size: each((40, 12), (80, 10)))
+  expect screen.contains("│H10 4 ") and screen.contains("│H3 e ")
+}

@@ -1,7 +1,8 @@
 // What the lists' rows show when room is short or a filter is on, and where they lead. These go by
 // the full, unfiltered screens, which tour.tests compares with the model.
-import ./samples { Sample, polygon }
-import ./student { Row, Screen, Student, down, escape }
+import random
+import ./samples { Recipe, Sample, polygon }
+import ./student { Row, Screen, Student, down, escape, home }
 
 // A row may end early in an ellipsis, but not before its name, order and type.
 fn check_row(shown: Str, whole: Row) {
@@ -73,6 +74,49 @@ test "so can those with the longest relabelings" {
 test "so can those with the longest type, which is C6×C2×C2×C2×C2's C2×C2×C2×C2×C2" {
   set_time_limit(120s)
   check_subgroups("(1 2), (3 4), (5 6), (7 8), (9 10)(11 12 13)", [1])
+}
+
+type Columns = Int where 40 <= it <= 100
+type Rows = Int where 10 <= it <= 26
+
+// Each row comes into view as it's selected.
+fn check_selections(edit cramped: Student, rows: [Row]) {
+  for row in rows {
+    expect cramped.selection() == row["Name"]
+    cramped.press(down)
+  }
+}
+
+test "from 40 by 12 or 80 by 10 up, every row and element can be brought into view" (
+  recipe: Recipe,
+  columns: Columns,
+  rows: Rows,
+  seed: u32,
+) {
+  set_time_limit(120s)
+  size = each((40, 12), (80, 10), (columns, if columns < 80 { max(rows, 12) } else { rows }))
+  var cramped = Student(recipe.typed(), size), roomy = Student(recipe.typed())
+  var rng = random.new(seed)
+  list = roomy.read_whole().panels()[0].rows()
+  check_selections(edit cramped, list)
+
+  keys = home + down.repeat(rng.below(list.size)) + "\r"
+  cramped.press(keys)
+  roomy.press(keys)
+  page = roomy.read_whole().panels()
+  for pane in 1..=2 {
+    check_selections(edit cramped, page[pane].rows())
+    cramped.press("\t")
+  }
+
+  expect cramped.scroll_through("Generators") == page[0].unspaced()
+
+  cramped.press("c")
+  roomy.press("c")
+  for side in roomy.read_whole().panels() {
+    expect cramped.scroll_through(side.title) == side.unspaced()
+    cramped.press("\t")
+  }
 }
 
 type Bound = Int where 0 <= it <= 25

@@ -5,6 +5,7 @@ import ./app { App }
 import ./view
 
 pub const down = "\x1b[B"
+pub const home = "\x1b[H"
 pub const escape = "\x1b"
 const scrollbar = "┃"
 
@@ -49,6 +50,20 @@ pub fn Student.read_whole(edit self) -> Screen {
   }
 }
 
+// All that passes through a panel as she scrolls down it, without its spaces.
+pub fn Student.scroll_through(edit self, title: Str) -> Text {
+  var shown = @read().panel(title), text = shown.unspaced()
+  loop {
+    @press(down)
+    next = @read().panel(title)
+    if next == shown { return text }
+    text.add(unspaced(text_of(next.lines[next.lines.size - 1])))
+    shown = next
+  }
+}
+
+pub fn unspaced(text: Str) -> Text { text.replace(" ", "") }
+
 pub data Screen { lines: List<Text> }
 
 fn Screen.new(text: Str) -> Screen {
@@ -78,6 +93,11 @@ pub fn Screen.panels(self) -> List<Panel> {
   panels
 }
 
+// The panel whose title starts with this.
+pub fn Screen.panel(self, title: Str) -> Panel {
+  @panels().first_where(panel => panel.title.starts_with(title)) else panic("{title} isn't shown")
+}
+
 fn text_of(cells: [Char]) -> Text {
   var text = ""
   for cell in cells { text.push_char(cell) }
@@ -88,6 +108,8 @@ fn text_of(cells: [Char]) -> Text {
 pub fn Panel.texts(self) -> List<Text> {
   @lines.map(line => text_of(line).words().list().join(" "))
 }
+
+pub fn Panel.unspaced(self) -> Text { unspaced(@texts().join("")) }
 
 // A row's cells, by the titles of their columns.
 pub type Row = Map<Text, Text>

@@ -34,6 +34,7 @@ pub fn ListPage.submit_orders(edit self) {
   }
 }
 
+// Tab goes through these in order.
 pub type Pane = maximal | conjugates | elements
 
 pub type SubgroupPage {

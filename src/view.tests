@@ -4,7 +4,7 @@ import ./helpers { images }
 import ./model
 import ./notation
 import ./samples { polygon }
-import ./student { down, escape, pasted }
+import ./student { Student, down, escape, pasted }
 
 const end = "\x1b[F"
 const s4 = "(1 2), (1 2 3 4)\r"
@@ -218,15 +218,23 @@ test "however a page is left, Esc comes back to the same panel and row" (
 ) {
   var app = App.new(), session = ui.Session.new((80, 24))
   session.send_keys("{example.permutations}\r{down}\r")
+  var left_from = List<(Size, Text?, Text)>()
   for move in moves {
     before = place(edit app, edit session)
     session.send_keys(move.keys)
-    has_moved_on = place(edit app, edit session).0 > before.0
-    if has_moved_on or move is :help | :regenerate {
+    after = place(edit app, edit session)
+    if move is :help | :regenerate {
       session.send_keys(escape)
       expect place(edit app, edit session) == before
-      if has_moved_on { session.send_keys(move.keys) }
+    } else if after.0 > before.0 {
+      expect ["maximal", "left", "subgroups"].any(first => after.1 == first)
+      left_from.push(before)
     }
+  }
+
+  for before in reverse left_from {
+    session.send_keys(escape)
+    expect place(edit app, edit session) == before
   }
 }
 
@@ -270,4 +278,13 @@ test "a relabeling is shown in full where there's room for it" {
 test "a short terminal still lists the largest proper subgroups and the conjugates" {
   screen = screen_after("{s4}o8\r\r", size: each((40, 12), (80, 10)))
   expect screen.contains("│H10 4 ") and screen.contains("│H3 e ")
+}
+
+test "there the elements take the lists' place for as long as they have the focus" {
+  (there, back) = each(("\t\t", "\t"), ("\x1b[Z", "\x1b[Z"))
+  var reader = Student("(1 2), (1 2 3 4)", size: (80, 10))
+  for (keys, shown) in [("\r", "│H2 "), (there, "│order 1: "), (back, "│H2 ")] {
+    reader.press(keys)
+    expect reader.read().lines.any(line => line.starts_with(shown))
+  }
 }

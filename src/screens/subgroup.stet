@@ -8,30 +8,30 @@ import ./widgets { Field, bold, headline, is_quotient_pressed, keep_focus, prope
 // This fits the longest title of the largest proper subgroups, and their names, orders and types.
 const least_maximal_width = 32
 
+// With fewer rows than this, the elements and the lists take turns, so that each has some to show.
+const least_rows_to_share = 10
+
 pub fn show(catalog: Catalog, edit page: SubgroupPage) -> Link? {
   summary(catalog, page.position)
-
-  // The generators scroll with the elements, since long ones could fill the screen.
-  var sections: List<Section> = [
-    Section { heading: "generators:", names: catalog.generator_names(page.position) },
-  ]
-  sections += element_sections(catalog, page.position)
-  elements.panel(Pane.elements.name, "Generators and elements", sections)
+  keep_focus(edit page.pane, Pane.all, pane => pane.name)
 
   var link: Link? = none
-  ui.with_size((columns, _) => ui.row(() => {
-    left_width = maximal_width(columns, relabeling_width(catalog, page))
-    if maximal_panel(catalog, edit page, left_width) {
-      link = :subgroup(page.maximal[page.selected_maximal])
-    }
+  ui.with_size((columns, rows) => {
+    // A part that's waiting its turn is drawn with no height, so that it can still take the focus.
+    idle: ui.Length = if rows < least_rows_to_share { :fixed(0) } else { :fill }
+    ui.column(height: if page.pane is :elements { :fill } else { idle }, () => {
+      elements_panel(catalog, page.position)
+    })
 
-    if conjugates_panel(catalog, edit page, columns - left_width) {
-      chosen = page.conjugates[page.selected_conjugate].position
-      if chosen != page.position { link = :subgroup(chosen) }
-    }
-  }))
+    ui.column(height: if page.pane is :elements { idle } else { :fill }, () => {
+      link = lists(catalog, edit page, columns)
+    })
+  })
 
-  keep_focus(edit page.pane, Pane.all, pane => pane.name)
+  if ui.is_pressed(:tab, help: "next") {
+    ui.focus(Pane.all[(Int(page.pane) + 1) % Pane.all.size].name)
+  }
+
   if ui.is_pressed(:char('c'), help: "cosets") { link = :cosets(page.position) }
   if is_quotient_pressed(catalog, page.position) { link = :quotient(page.position) }
   link
@@ -44,6 +44,15 @@ fn summary(catalog: Catalog, position: Size) {
   labels = property_labels(catalog, position)
   is_normal = catalog.facts[position].properties.has(:normal)
   ui.text(if is_normal { labels } else { "{labels} (not normal, so it has no quotient)".trim() })
+}
+
+// The generators scroll with the elements, since long ones could fill the screen.
+fn elements_panel(catalog: Catalog, position: Size) {
+  var sections: List<Section> = [
+    Section { heading: "generators:", names: catalog.generator_names(position) },
+  ]
+  sections += element_sections(catalog, position)
+  elements.panel(Pane.elements.name, "Generators and elements", sections)
 }
 
 // Permutations are grouped by their order. In a quotient, each coset has a section for its members.
@@ -62,6 +71,24 @@ fn element_sections(catalog: Catalog, position: Size) -> List<Section> {
   members.group_by(a => group.order_of(a)).map((order, alike) => {
     Section { heading: "order {order}:", names: catalog.names_of(alike) }
   })
+}
+
+// The largest proper subgroups, beside the conjugates.
+fn lists(catalog: Catalog, edit page: SubgroupPage, columns: Size) -> Link? {
+  var link: Link? = none
+  ui.row(() => {
+    left_width = maximal_width(columns, relabeling_width(catalog, page))
+    if maximal_panel(catalog, edit page, left_width) {
+      link = :subgroup(page.maximal[page.selected_maximal])
+    }
+
+    if conjugates_panel(catalog, edit page, columns - left_width) {
+      chosen = page.conjugates[page.selected_conjugate].position
+      if chosen != page.position { link = :subgroup(chosen) }
+    }
+  })
+
+  link
 }
 
 // The two lists share the screen equally. Long relabelings may take more, since no other screen
@@ -94,7 +121,6 @@ fn maximal_panel(catalog: Catalog, edit page: SubgroupPage, width: Size) -> Bool
       (row, column) => fields[column].show(catalog, page.maximal[row]),
     )
     is_opened = count > 0 and ui.is_pressed(:enter, help: "open")
-    if ui.is_pressed(:tab, help: "next") { ui.focus(Pane.conjugates.name) }
   })
 
   is_opened
@@ -126,7 +152,6 @@ fn conjugates_panel(catalog: Catalog, edit page: SubgroupPage, width: Size) -> B
     )
 
     is_opened = ui.is_pressed(:enter, help: "open")
-    if ui.is_pressed(:tab, help: "next") { ui.focus(Pane.elements.name) }
   })
 
   is_opened

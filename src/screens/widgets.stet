@@ -24,7 +24,10 @@ pub fn is_quotient_pressed(catalog: Catalog, position: Size) -> Bool {
 // The widgets forget the focus when a page is left. So this keeps `focused` up to date, and puts
 // the focus back there when the page is drawn again.
 pub fn keep_focus<T: Plain>(edit focused: T, panels: [T], name_of: fn(T) -> Text) {
-  if panels.first_where(panel => ui.has_focus(name_of(panel))) is some(panel) { focused = panel }
+  // In a page's first pass, `has_focus` still speaks of the page before, so only a change counts.
+  current = panels.first_where(panel => ui.has_focus(name_of(panel)))
+  has_moved = ui.has_changed("focus", current.map(panel => name_of(panel)) else "")
+  if has_moved and current is some(panel) { focused = panel }
   ui.autofocus(name_of(focused))
 }
 

@@ -288,3 +288,11 @@ test "there the elements take the lists' place for as long as they have the focu
     expect reader.read().lines.any(line => line.starts_with(shown))
   }
 }
+
+test "b shows a relabeling that's too long for its row" {
+  keys = pasted(polygon(24)) + down.repeat(28) + "\r\t{down}"
+  expect not screen_after(keys).contains("23 24)")
+  expect screen_after("{keys}b").contains("23 24)")
+  expect screen_after("{keys}b").contains("H30 = gH29g⁻¹")
+  expect screen_after("{keys}b{escape}") == screen_after(keys)
+}

@@ -2,7 +2,7 @@
 // the full, unfiltered screens, which tour.tests compares with the model.
 import random
 import ./samples { Recipe, Sample, polygon }
-import ./student { Row, Screen, Student, down, escape, home }
+import ./student { Row, Screen, Student, down, end, escape, home, unspaced }
 
 // A row may end early in an ellipsis, but not before its name, order and type.
 fn check_row(shown: Str, whole: Row) {
@@ -79,6 +79,10 @@ test "so can those with the longest type, which is C6×C2×C2×C2×C2's C2×C2×
 type Columns = Int where 40 <= it <= 100
 type Rows = Int where 10 <= it <= 26
 
+fn supported(columns: Columns, rows: Rows) -> (Int, Int) {
+  (columns, if columns < 80 { max(rows, 12) } else { rows })
+}
+
 // Each row comes into view as it's selected.
 fn check_selections(edit cramped: Student, rows: [Row]) {
   for row in rows {
@@ -94,7 +98,7 @@ test "from 40 by 12 or 80 by 10 up, every row and element can be brought into vi
   seed: u32,
 ) {
   set_time_limit(120s)
-  size = each((40, 12), (80, 10), (columns, if columns < 80 { max(rows, 12) } else { rows }))
+  size = each((40, 12), (80, 10), supported(columns, rows))
   var cramped = Student(recipe.typed(), size), roomy = Student(recipe.typed())
   var rng = random.new(seed)
   list = roomy.read_whole().panels()[0].rows()
@@ -115,6 +119,54 @@ test "from 40 by 12 or 80 by 10 up, every row and element can be brought into vi
   roomy.press("c")
   for side in roomy.read_whole().panels() {
     expect cramped.scroll_through(side.title) == side.unspaced()
+    cramped.press("\t")
+  }
+}
+
+type Copies = Int where 1 <= it <= 40
+type S4Position = Int where 0 <= it < 30
+
+// S4, moving several sets of four points in step, so that its elements can be of any length.
+fn long_s4(copies: Copies) -> Text {
+  starts = List.filled_by(copies, at => 4 * at + 1)
+  swaps = starts.map(a => "({a} {a + 1})").join("")
+  turns = starts.map(a => "({a} {a + 1} {a + 2} {a + 3})").join("")
+  "{swaps}, {turns}"
+}
+
+// What she can read about the selected row: in it, in a dialog about it and on its own page.
+fn read_details(edit student: Student, name: Str) -> Text {
+  var details = unspaced(student.read().lines.filter(line => line.contains("│{name} ")).join(""))
+  student.press("b")
+  if not student.read().panels("{name} ").is_empty() {
+    details += student.scroll_through("{name} ")
+    student.press(escape)
+  }
+
+  student.press("\r\t\t")
+  details += unspaced(student.read().lines[1..3].join("")) + student.scroll_through("Generators")
+  student.press(escape)
+  details
+}
+
+test "whatever a row cuts short can be read in full" (
+  copies: Copies,
+  position: S4Position,
+  columns: Columns,
+  rows: Rows,
+) {
+  set_time_limit(120s)
+  var cramped = Student(long_s4(copies), supported(columns, rows)), roomy = Student(long_s4(copies))
+  keys = down.repeat(position) + "\r"
+  cramped.press(keys)
+  roomy.press(keys)
+  for list in roomy.read_whole().panels()[1..] {
+    if list.rows().last() is some(row) and row["Name"] != "H{position + 1}" {
+      cramped.press(end)
+      details = read_details(edit cramped, row["Name"])
+      for _, cell in row { expect details.contains(unspaced(cell)) }
+    }
+
     cramped.press("\t")
   }
 }

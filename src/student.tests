@@ -5,6 +5,7 @@ import ./app { App }
 import ./view
 
 pub const down = "\x1b[B"
+pub const end = "\x1b[F"
 pub const home = "\x1b[H"
 pub const escape = "\x1b"
 const scrollbar = "┃"
@@ -73,13 +74,13 @@ fn Screen.new(text: Str) -> Screen {
 // The lines are those inside the border.
 pub data Panel { title: Text, lines: List<List<Char>> }
 
-// The panels, in reading order.
-pub fn Screen.panels(self) -> List<Panel> {
+// The panels whose titles start with this, in reading order.
+pub fn Screen.panels(self, title: Str = "") -> List<Panel> {
   grid = @lines.map(line => line.char_list())
   var panels = List<Panel>()
   for top, line in grid {
     for left, cell in line {
-      if cell != '╭' { continue }
+      if cell != '╭' or not text_of(line[left + 1..]).starts_with(title) { continue }
       right = left + (line[left..].find('╮') else panic("a panel has no right edge"))
       height = grid[top..].find_where(below => below.get(left) == '╰')
         else panic("a panel has no bottom edge")
@@ -93,9 +94,8 @@ pub fn Screen.panels(self) -> List<Panel> {
   panels
 }
 
-// The panel whose title starts with this.
-pub fn Screen.panel(self, title: Str) -> Panel {
-  @panels().first_where(panel => panel.title.starts_with(title)) else panic("{title} isn't shown")
+fn Screen.panel(self, title: Str) -> Panel {
+  @panels(title).first() else panic("a panel isn't shown")
 }
 
 fn text_of(cells: [Char]) -> Text {

@@ -4,9 +4,8 @@ import ./helpers { images }
 import ./model
 import ./notation
 import ./samples { polygon }
-import ./student { Student, down, escape, pasted }
+import ./student { Student, down, end, escape, pasted }
 
-const end = "\x1b[F"
 const s4 = "(1 2), (1 2 3 4)\r"
 
 fn frame_after(keys: Str, size: (Int, Int) = (80, 24)) -> tui.Frame {

@@ -23,7 +23,7 @@
 - A subgroup is shown with as few generators as it can have, so H1's may differ from those that were typed. The trivial subgroup shows the identity.
 - A row that's too long for its list ends in an ellipsis. An opened subgroup shows its generators and elements in full.
 - A subgroup is the first of its own conjugates. Beside each conjugate is an element g that gives it as gHg⁻¹.
-- From 80 columns up, the largest proper subgroups always show their names, orders and types in full. A long g is cut short to leave room for those.
+- From 80 columns up, the largest proper subgroups always show their names, orders and types in full. A long g is cut short to leave room for those, and `b` shows all of it.
 - Every row and element can be brought into view on a terminal of at least 40 by 12, or 80 by 10, unless a long chain of quotients fills it with the group's name. Where an opened subgroup's elements and lists would have fewer than ten rows between them, only the part that has the focus is shown.
 - A coset is named after its member that moves the fewest points, with ties going to the lowest cycles.
 - Filters apply to the list of all subgroups. An opened subgroup's lists are never filtered, and a quotient starts with no filter.

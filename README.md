@@ -22,6 +22,7 @@ Type permutations as cycles, with commas between them, or press Down to pick an 
 | `n` `a` `c` `m` `s` | In the list, keep the normal, abelian, cyclic, maximal or Sylow subgroups. A second press keeps the others, and a third keeps both |
 | `o` | In the list, filter by order, as in `6`, `4-12`, `4-` or `-12` |
 | `x` | In the list, clear the filters |
+| `b` | In a subgroup's conjugates, show the selected one's "By" element in full |
 | `c` | In a subgroup, show its left and right cosets |
 | `/` | In a normal subgroup or its cosets, open the quotient |
 | `g`, `?`, `q` | Choose another group, get help, or quit |

@@ -45,6 +45,8 @@ pub type SubgroupPage {
   pub selected_conjugate: Size = 0,
   // Where the focus is.
   pub pane: Pane = :maximal,
+  // Whether the selected conjugate's relabeling is open in a dialog.
+  pub shows_relabeling: Bool = false,
 }
 
 pub type CosetsPage {

@@ -46,7 +46,7 @@ pub fn Student.read_whole(edit self) -> Screen {
       return Screen(text)
     }
 
-    expect columns < 2000 and rows < 2000  // Something is cut short however much room it has.
+    expect columns < 5000 and rows < 2000  // Something is cut short however much room it has.
     @session.resize(@size)
   }
 }

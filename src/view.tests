@@ -289,7 +289,7 @@ test "there the elements take the lists' place for as long as they have the focu
 }
 
 test "b shows a relabeling that's too long for its row" {
-  keys = pasted(polygon(24)) + down.repeat(28) + "\r\t{down}"
+  keys = pasted(polygon(24)) + down.repeat(28) + "\r\t" + down.repeat(4)
   expect not screen_after(keys).contains("23 24)")
   expect screen_after("{keys}b").contains("23 24)")
   expect screen_after("{keys}b").contains("H30 = gH29g⁻¹")

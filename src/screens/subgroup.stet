@@ -3,7 +3,9 @@ import extra/term_ui as ui
 import ../app { Link, Pane, SubgroupPage }
 import ../catalog { Catalog }
 import ./elements { Section }
-import ./widgets { Field, bold, headline, is_quotient_pressed, keep_focus, property_labels }
+import ./widgets {
+  Field, bold, headline, is_quotient_pressed, keep_focus, property_labels, reading_dialog,
+}
 
 // This fits the longest title of the largest proper subgroups, and their names, orders and types.
 const least_maximal_width = 32
@@ -34,6 +36,7 @@ pub fn show(catalog: Catalog, edit page: SubgroupPage) -> Link? {
 
   if ui.is_pressed(:char('c'), help: "cosets") { link = :cosets(page.position) }
   if is_quotient_pressed(catalog, page.position) { link = :quotient(page.position) }
+  if page.shows_relabeling { relabeling_dialog(catalog, edit page) }
   link
 }
 
@@ -91,8 +94,8 @@ fn lists(catalog: Catalog, edit page: SubgroupPage, columns: Size) -> Link? {
   link
 }
 
-// The two lists share the screen equally. Long relabelings may take more, since no other screen
-// shows them, but only what the largest proper subgroups can spare.
+// The two lists share the screen equally. Long relabelings may take more, but only what the largest
+// proper subgroups can spare.
 fn maximal_width(columns: Size, relabelings: Size) -> Size {
   claim min(least_maximal_width, columns / 2) <= result <= columns / 2
 
@@ -152,7 +155,19 @@ fn conjugates_panel(catalog: Catalog, edit page: SubgroupPage, width: Size) -> B
     )
 
     is_opened = ui.is_pressed(:enter, help: "open")
+    if count > 1 and ui.is_pressed(:char('b'), help: "By in full") { page.shows_relabeling = true }
   })
 
   is_opened
+}
+
+fn relabeling_dialog(catalog: Catalog, edit page: SubgroupPage) {
+  chosen = page.conjugates[page.selected_conjugate]
+  title = "{catalog.subgroup_name(chosen.position)} = g{catalog.subgroup_name(page.position)}g⁻¹"
+  reading_dialog("relabeling", title, () => {
+    ui.text("g = {catalog.element_names[chosen.relabeling]}")
+    if ui.is_pressed(:escape, help: "close") or ui.is_pressed(:char('b')) {
+      page.shows_relabeling = false
+    }
+  })
 }

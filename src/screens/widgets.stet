@@ -31,6 +31,11 @@ pub fn keep_focus<T: Plain>(edit focused: T, panels: [T], name_of: fn(T) -> Text
   ui.autofocus(name_of(focused))
 }
 
+// A dialog that's only for reading, which scrolls if it has to.
+pub fn reading_dialog(name: Str, title: Str, children: fn()) {
+  ui.dialog(name, title, width: :fixed(78), () => ui.scroll(name, height: :fit, children))
+}
+
 // A column in a table of subgroups.
 pub table Field | title: Str {
   id            | "Name"

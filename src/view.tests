@@ -169,6 +169,12 @@ test "the help opens over a page, and Esc closes only the help" {
   expect screen_after("{s4}\r?{escape}") == screen_after("{s4}\r")
 }
 
+test "the help scrolls to its end on a short terminal" {
+  keys = each(down.repeat(30), end, "\x1b[6~".repeat(5))  // The last is Page Down.
+  expect not screen_after("{s4}?", size: (80, 10)).contains("isn't recognized")
+  expect screen_after("{s4}?{keys}", size: (80, 10)).contains("isn't recognized")
+}
+
 type Columns = Int where 1 <= it <= 120
 type Rows = Int where 1 <= it <= 40
 

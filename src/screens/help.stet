@@ -1,6 +1,6 @@
 // Explains the keys and the words on the other screens.
 import extra/term_ui as ui
-import ./widgets { bold }
+import ./widgets { bold, reading_dialog }
 
 const entries: List<(Text, Text)> = [
   ("n a c m s", "In the list, require a property. Press again to exclude it."),
@@ -25,7 +25,7 @@ const entries: List<(Text, Text)> = [
 // Returns true when the student closes it.
 pub fn show() -> Bool {
   var is_closed = false
-  ui.dialog("help", "Help", width: :fixed(78), () => {
+  reading_dialog("help", "Help", () => {
     for (term, meaning) in entries {
       ui.row(() => {
         ui.label(term, style: bold, width: :fixed(12))

@@ -18,13 +18,17 @@ pub fn shift(group: Group, side: Side, g: Element, h: Element) -> Element {
   }
 }
 
-// The members are exactly gH or Hg, where g is the representative.
+// The members are exactly gH or Hg, where g is the representative. This doesn't call `shift`, since
+// a slip there would then change the code and its claim alike.
 pub spec fn is_coset(group: Group, subgroup: Subset, side: Side, coset: Coset) -> Bool {
   opaque
 
   coset.representative < group.order and every x in 0..max_order {
     coset.members.has(x) == any h in 0..group.order {
-      subgroup.has(h) and shift(group, side, coset.representative, h) == x
+      subgroup.has(h) and match side {
+        :left => group.product(coset.representative, h) == x
+        :right => group.product(h, coset.representative) == x
+      }
     }
   }
 }

@@ -98,6 +98,12 @@ fn first_visit(take catalog: Catalog) -> Visit {
 }
 
 pub fn App.follow(edit self, link: Link) {
+  require not @trail.is_empty()
+
+  // The link is read in the group that the student is looking at, and the way back is kept.
+  claim @trail.size == old @trail.size + 1 and (old @trail).is_prefix_of(@trail)
+  claim answers(@trail[@trail.size - 1], @trail[@trail.size - 2].catalog.value, link)
+
   @trail.push(destination(@trail[@trail.size - 1].catalog, link))
 }
 
@@ -116,13 +122,14 @@ spec fn answers(visit: Visit, catalog: Catalog, link: Link) -> Bool {
       and lattice.subgroups.get(position) is some(subgroup)
       and are_the_cosets(lattice.group, subgroup.members, :left, page.left)
       and are_the_cosets(lattice.group, subgroup.members, :right, page.right)
-    :quotient(_) => visit.page == :list(ListPage {})
+    :quotient(position) => visit.page == :list(ListPage {})
+      and position < catalog.facts.size
+      and catalog.quotient(position) == visit.catalog.value
   }
 }
 
 fn destination(catalog: Frozen<Catalog>, link: Link) -> Visit {
   claim answers(result, catalog.value, link)
-  claim if link is :quotient(position) { catalog.quotient(position) == result.catalog.value }
 
   match link {
     :subgroup(position) => {

@@ -4,6 +4,7 @@
 - **How many is "about a hundred"?** Taken as 120, so that all the rearrangements of five points fit. A larger group is refused, and never cut short.
 - **What are a subgroup's "largest proper subgroups"?** Taken as its maximal subgroups: those with nothing between them and it. They can differ in size, as A4, D4 and S3 do in S4. If only the biggest were listed, a descent would miss some subgroups.
 - **Normal in what?** Conjugates, cosets, quotients and labels refer to the whole group, however far the student has descended. Inside a quotient, the whole group is that quotient.
+- **Do spaces or line breaks separate permutations?** Taken as no: only commas do, and cycles side by side are multiplied. So `(1 2)` and `(1 2 3)`, pasted on two lines, are read as the one permutation (2 3) and give C2, where the student may have meant S3. The heading shows what was read. Splitting at line breaks would instead misread a long permutation that was wrapped, and refusing them is a third choice.
 
 ## Rules that must always hold
 1. My group is all the combinations of the permutations that I gave, and nothing else.

@@ -5,7 +5,7 @@ A full-screen terminal program for exploring a small finite group. Give it a few
     stet build
     tmp/main
 
-Type permutations as cycles, with commas between them, or press Down to pick an example. It looks best on a terminal of at least 80 by 24.
+Type permutations as cycles, with commas between them, or press Down to pick an example. It looks best on a terminal of at least 80 by 24. On a short one, Tab swaps a subgroup's lists for its elements.
 
 ## A first walk
 1. Type `(1 2), (1 2 3 4)` and press Enter. This is S4, which has 30 subgroups.
@@ -40,9 +40,10 @@ These hold for every group and quotient that the program builds.
 - A filter keeps exactly the subgroups that have the size and properties that it asks for.
 - The page that's made for a subgroup holds all of its largest proper subgroups and conjugates, once each, and no others. Each conjugate's "By" element gives that conjugate.
 - The page that's made for its cosets holds each element in exactly one left coset and one right coset.
+- Each of those pages, and each quotient, is made from the group that the student is in, and the pages that led there are kept.
 - A quotient's elements are the cosets, and its table agrees with multiplying any of their members.
 
-The proofs stop at what the pages hold, before any of it is drawn. They tie each element's name to its own permutation or coset, but don't say that the name is written correctly. They're about the answers that are returned, and don't rule out a panic.
+The proofs stop at what the pages hold, before any of it is drawn. They tie each element's name to its own permutation or coset, but don't say that the name is written correctly, or that a screen picks the right names to show for a subgroup's generators and elements. They're about the answers that are returned, and don't rule out a panic.
 
 ## What's only checked or tested
 Each multiplication table is checked against the laws of a group when it's built, and the proofs rely on that check.
@@ -51,4 +52,5 @@ These are only tested:
 - **Reading and writing cycles,** on examples and against a separate plain model.
 - **What the screens say.** Tests read the list, the subgroups' pages and the cosets off the screen, and compare them with the model. That includes the names of elements and cosets, types such as D4, and that no subgroup could have fewer generators. They visit every subgroup of 14 sample groups, among them Q8, three other dicyclic groups, SL(2,3), SL(2,5) and S5. For the samples of up to 24 elements, they also visit every quotient, and every quotient of those. They visit a few such pages of random groups, made from swaps of six points or from a sample's elements.
 - **That an opened subgroup's lists can be read at 80 by 24,** and that each row opens the subgroup that it names, mainly on the symmetries of polygons with up to 60 corners.
-- **The keys,** including that the filter is the one that the student's keys asked for, and going back.
+- **That small terminals hide nothing.** From 40 by 12 or 80 by 10 up, tests bring each row, element and coset of random groups into view, and read in full what a subgroup's rows cut short. They don't go into quotients.
+- **The keys,** including that the filter is the one that the student's keys asked for, and that going back returns to the same panel and row.

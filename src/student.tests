@@ -10,8 +10,11 @@ pub const home = "\x1b[H"
 pub const escape = "\x1b"
 const scrollbar = "┃"
 
+// The keys that paste some text, on a terminal that marks pastes.
+pub fn paste(text: Str) -> Text { "\x1b[200~{text}\x1b[201~" }
+
 // The keys that paste some text, and then press Enter.
-pub fn pasted(text: Str) -> Text { "\x1b[200~{text}\x1b[201~\r" }
+pub fn pasted(text: Str) -> Text { paste(text) + "\r" }
 
 pub type Student { app: App, session: ui.Session, size: (Int, Int) }
 

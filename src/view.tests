@@ -4,7 +4,7 @@ import ./helpers { images }
 import ./model
 import ./notation
 import ./samples { polygon }
-import ./student { Student, down, end, escape, pasted }
+import ./student { Student, down, end, escape, paste, pasted }
 
 const s4 = "(1 2), (1 2 3 4)\r"
 
@@ -26,6 +26,29 @@ test "typed permutations lead to their subgroups" {
   expect screen.contains("H2 3 C3 normal abelian cyclic maximal Sylow (1 2 3)")
   expect screen.contains("H3 2 C2 abelian cyclic maximal Sylow (1 2)")
   expect screen.contains("H6 1 C1 normal abelian cyclic e")
+}
+
+test "permutations that are pasted one to a line get commas between them" {
+  lines = "(1 2)\n(1 2 3)"
+  expect screen_after(paste(lines)).contains("│ > (1 2), (1 2 3) │")
+  screen = screen_after(pasted(lines))
+  expect screen.contains("G ≅ S3, order 6,") and screen.contains("╭ 6 subgroups")
+}
+
+test "a line break beside a comma, or at either end of a paste, is a blank" {
+  screen = screen_after(pasted("\r\n(1 2 3),\r\n\r\n(2 3 4) \r\n\r\ne\r\n"))
+  expect screen.contains("G ≅ A4, order 12, generated by (1 2 3), (2 3 4), e\n")
+  expect screen.contains("╭ 10 subgroups")
+}
+
+test "so is a line break inside a cycle" {
+  screen = screen_after(pasted("(1 2\r3 4)\r(1 3)"))
+  expect screen.contains("G ≅ D4, order 8, generated by (1 2 3 4), (1 3)\n")
+}
+
+test "cycles that are side by side on one line are multiplied" {
+  keys = each("(1 2) (1 2 3)\r", pasted("(1 2) (1 2 3)"))
+  expect screen_after(keys).contains("G ≅ C2, order 2, generated by (2 3)\n")
 }
 
 test "a refusal says why, and leaves the text to be mended" {

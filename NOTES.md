@@ -4,7 +4,6 @@
 - **How many is "about a hundred"?** Taken as 120, so that all the rearrangements of five points fit. A larger group is refused, and never cut short.
 - **What are a subgroup's "largest proper subgroups"?** Taken as its maximal subgroups: those with nothing between them and it. They can differ in size, as A4, D4 and S3 do in S4. If only the biggest were listed, a descent would miss some subgroups.
 - **Normal in what?** Conjugates, cosets, quotients and labels refer to the whole group, however far the student has descended. Inside a quotient, the whole group is that quotient.
-- **Do spaces or line breaks separate permutations?** Taken as no: only commas do, and cycles side by side are multiplied. So `(1 2)` and `(1 2 3)`, pasted on two lines, are read as the one permutation (2 3) and give C2, where the student may have meant S3. The heading shows what was read. Splitting at line breaks would instead misread a long permutation that was wrapped, and refusing them is a third choice.
 
 ## Rules that must always hold
 1. My group is all the combinations of the permutations that I gave, and nothing else.
@@ -14,11 +13,13 @@
 5. Opening a subgroup shows all of its largest proper subgroups and all of its conjugates, once each, and no others.
 6. Each element is in exactly one coset, and a quotient combines cosets as their elements combine.
 7. A filter hides no subgroup that matches it, and shows none that doesn't.
+8. Pasting permutations one to a line gives the same group as typing them with commas between them.
 
 ## Other rules
 - Permutations are applied from right to left, so (1 2)(2 3) is (1 2 3). The identity is written e, and `()` is read as that too.
 - Points are numbered from 1, up to the largest 64-bit integer. Spaces or commas separate them.
 - (123) means (1 2 3) if no cycle in the input separates its points. Otherwise it's refused as ambiguous.
+- In a paste, a line break (LF, CR or CRLF) between a `)` or `e` and a following `(` or `e` separates two permutations, if only blanks and more line breaks lie between them. The field shows one comma and one space for that whole gap. Any other line break is a blank: inside a cycle, beside a comma, or at either end of the paste.
 - Refused input stays in the field to be mended, and the old group stays until a new one is accepted.
 - Subgroups are named H1, H2 and so on, from the largest down, and include the whole group and the trivial one. Their names don't depend on which generators were typed. Each further quotient takes the next letter of H, J, L, M and N, and then starts again.
 - A subgroup is shown with as few generators as it can have, so H1's may differ from those that were typed. The trivial subgroup shows the identity.

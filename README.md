@@ -7,6 +7,10 @@ A full-screen terminal program for exploring a small finite group. Give it a few
 
 Type permutations as cycles, with commas between them, or press Down to pick an example. It looks best on a terminal of at least 80 by 24. On a short one, Tab swaps a subgroup's lists for its elements.
 
+You can also paste permutations one to a line, and the field shows a comma between them. Cycles side by side on one line are still multiplied. That has two limits:
+- A permutation that was wrapped between two cycles is read as two, unless you delete the comma.
+- It needs a terminal that marks pastes (bracketed paste). On any other, a line break arrives as a key, usually Enter.
+
 ## A first walk
 1. Type `(1 2), (1 2 3 4)` and press Enter. This is S4, which has 30 subgroups.
 2. Press `n` to keep the four normal ones. Press Down and Enter to open A4.
@@ -50,6 +54,7 @@ Each multiplication table is checked against the laws of a group when it's built
 
 These are only tested:
 - **Reading and writing cycles,** on examples and against a separate plain model.
+- **Pasted lines.** Random permutations, pasted one to a line with every kind of line break, give the same screen as typing them with commas.
 - **What the screens say.** Tests read the list, the subgroups' pages and the cosets off the screen, and compare them with the model. That includes the names of elements and cosets, types such as D4, and that no subgroup could have fewer generators. They visit every subgroup of 14 sample groups, among them Q8, three other dicyclic groups, SL(2,3), SL(2,5) and S5. For the samples of up to 24 elements, they also visit every quotient, and every quotient of those. They visit a few such pages of random groups, made from swaps of six points or from a sample's elements.
 - **That an opened subgroup's lists can be read at 80 by 24,** and that each row opens the subgroup that it names, mainly on the symmetries of polygons with up to 60 corners.
 - **That small terminals hide nothing.** From 40 by 12 or 80 by 10 up, tests bring each row, element and coset of random groups into view, and read in full what a subgroup's rows cut short. They don't go into quotients.

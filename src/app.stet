@@ -1,4 +1,5 @@
 // The program's state, and what the student can do to it. It knows nothing about the screen.
+import extra/tui { Editor }
 import ./catalog { Catalog }
 import ./conjugacy { Conjugate, are_the_conjugates, conjugates }
 import ./cosets { Coset, Side, are_the_cosets, cosets_of }
@@ -66,7 +67,7 @@ pub type Link = subgroup(Size) | cosets(Size) | quotient(Size)
 pub data Visit { catalog: Frozen<Catalog>, page: Page }
 
 pub type App {
-  pub typed: Text = "",
+  pub typed: Editor = Editor.new([]),
   pub example: Size = 0,
   // Why the last permutations were refused.
   pub readonly problem: Text? = none,
@@ -80,7 +81,7 @@ pub fn App.new() -> App { App {} }
 
 // Starts on the group that's typed, or says why it can't.
 pub fn App.submit(edit self) {
-  catalog = Catalog(notation.read_all(@typed)) catch e {
+  catalog = Catalog(notation.read_all(@typed.text())) catch e {
     @problem = match e {
       Mistake(mistake) => mistake.message()
       TooLarge(_) => "These generate more than {max_order} elements, which is too many to explore."
@@ -157,7 +158,13 @@ pub fn App.go_back(edit self) {
   @trail.truncate(@trail.size - 1)
 }
 
-pub fn App.choose_group(edit self) { @is_choosing_group = true }
+// Puts this text in the field, with the cursor at its end and nothing to undo.
+pub fn App.retype(edit self, text: Str) { @typed = Editor.with_text(text, []) }
+
+pub fn App.choose_group(edit self) {
+  @retype(@typed.text())
+  @is_choosing_group = true
+}
 
 // Stops choosing a group, and shows the current page.
 pub fn App.resume(edit self) {

@@ -4,7 +4,7 @@ import ./helpers { images }
 import ./model
 import ./notation
 import ./samples { polygon }
-import ./student { Student, down, end, escape, paste, pasted }
+import ./student { Student, down, end, escape, home, paste, pasted }
 
 const s4 = "(1 2), (1 2 3 4)\r"
 
@@ -49,6 +49,19 @@ test "so is a line break inside a cycle" {
 test "cycles that are side by side on one line are multiplied" {
   keys = each("(1 2) (1 2 3)\r", pasted("(1 2) (1 2 3)"))
   expect screen_after(keys).contains("G ≅ C2, order 2, generated by (2 3)\n")
+}
+
+test "pasted lines go in at the cursor, and can be edited or undone" {
+  keys = "(5 6){home}" + paste("(1 2)\n(3 4)")
+  expect screen_after("{keys}, ").contains("│ > (1 2), (3 4), (5 6) │")
+  expect screen_after("{keys}\x1f").contains("│ > (5 6) │")  // That's Ctrl-_.
+
+  without_comma = keys + "\x1b[D".repeat(6) + "\x7f"  // Those are Left and Backspace.
+  expect screen_after("{without_comma}\r").contains("generated by (1 2)(3 4)(5 6)\n")
+}
+
+test "on coming back to the field, the cursor is at its end" {
+  expect screen_after("(1 2){home}\rg, e").contains("│ > (1 2), e │")
 }
 
 test "a refusal says why, and leaves the text to be mended" {

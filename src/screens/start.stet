@@ -2,6 +2,7 @@
 import extra/term_ui as ui
 import ../app { App }
 import ../group { max_order }
+import ./input
 
 pub table Example | title: Str                         | permutations: Str {
   s3              | "S3, a triangle's symmetries"      | "(1 2), (1 2 3)"
@@ -21,7 +22,7 @@ pub fn show(edit app: App) {
     )
     ui.row(gap: 1, () => {
       ui.label(">", style: ui.theme().focus)
-      if ui.text_input("permutations", edit app.typed, placeholder: "such as (1 2)(3 4), (1 2 3)") {
+      if input.show("permutations", edit app.typed, placeholder: "such as (1 2)(3 4), (1 2 3)") {
         app.submit()
       }
     })
@@ -37,7 +38,7 @@ pub fn show(edit app: App) {
     }))
 
     if ui.is_pressed(:enter, help: "explore") {
-      app.typed = Example.all[app.example].permutations
+      app.retype(Example.all[app.example].permutations)
       app.submit()
     }
 

@@ -1,0 +1,71 @@
+import ../student { down, end, home, paste }
+
+table Key   | bytes: Text {
+  cycle     | "(1 2 3)"
+  wide      | "界"
+  pasted    | paste("(4\t5\r\n6)")
+  left      | "\x1b[D"
+  right     | "\x1b[C"
+  up        | "\x1b[A"
+  lower     | down
+  to_start  | home
+  to_end    | end
+  delete    | "\x1b[3~"
+  backspace | "\x7f"
+  tab       | "\t"
+  enter     | "\r"
+  alt_enter | "\x1b\r"
+  ctrl_j    | "\n"
+  ctrl_k    | "\x0b"
+  ctrl_n    | "\x0e"
+  ctrl_p    | "\x10"
+  ctrl_r    | "\x12"
+  ctrl_s    | "\x13"
+  ctrl_t    | "\x14"
+  page_up   | "\x1b[5~"
+  ctrl_u    | "\x15"
+  ctrl_w    | "\x17"
+  ctrl_y    | "\x19"
+  undo      | "\x1f"
+  click     | "\x1b[<0;2;1M\x1b[<0;2;1m"
+}
+
+type Widget = ours | library
+
+type Outcome {
+  screen: List<List<tui.Run>>,
+  cursor: (Int, Int)?,
+  entered: List<Text>,
+  // The keys that the field left for the rest of the screen.
+  passed_on: List<tui.Event>,
+}
+
+fn outcome(widget: Widget, keys: Str, columns: Int) -> Outcome {
+  var session = ui.Session.new((columns, 2)), editor = tui.Editor.new([]), text = ""
+  var entered = List<Text>(), passed_on = List<tui.Event>()
+  session.send_keys(keys)
+  frame = session.render((edit provider) => with ui.View = edit provider {
+    match widget {
+      :ours => if show("field", edit editor, "such as") { entered.push(editor.text()) }
+      :library => if ui.text_input("field", edit text, "such as") { entered.push(text) }
+    }
+
+    _ = ui.button("other", "Other")
+    ui.on_event(event => {
+      if event is :key(..) { passed_on.push(event) }
+      false
+    })
+  })
+
+  Outcome { screen: frame.runs(), cursor: frame.cursor, entered, passed_on }
+}
+
+type Columns = Int where 1 <= it <= 30
+
+test "apart from pasted lines, it acts and looks like the library's field" (
+  pressed: List<Key>,
+  columns: Columns,
+) {
+  keys = pressed.map(key => key.bytes).join("") + "\r"
+  expect outcome(:ours, keys, columns) == outcome(:library, keys, columns)
+}

@@ -29,11 +29,13 @@ test "the model gives each sample its known order" {
   expect model.combinations(model.read_all(sample.typed)) == sample.elements()
 }
 
+// The cycle of the points from 1 up to `last`.
+pub fn cycle(last: Size) -> Text { "(" + List.filled_by(last, at => "{at + 1}").join(" ") + ")" }
+
 // The symmetries of a polygon, whose elements take a lot of room to write.
 pub fn polygon(corners: Size) -> Text {
-  rotation = List.filled_by(corners, at => "{at + 1}").join(" ")
   reflection = List.filled_by(corners / 2, at => "({at + 1} {corners - at})").join("")
-  "({rotation}), {reflection}"
+  "{cycle(corners)}, {reflection}"
 }
 
 pub type SmallPoint = Int where 1 <= it <= 6

@@ -97,7 +97,7 @@ pub fn Screen.panels(self, title: Str = "") -> List<Panel> {
   panels
 }
 
-fn Screen.panel(self, title: Str) -> Panel {
+pub fn Screen.panel(self, title: Str) -> Panel {
   @panels(title).first() else panic("a panel isn't shown")
 }
 
@@ -110,6 +110,11 @@ fn text_of(cells: [Char]) -> Text {
 // The lines, with one space between their words.
 pub fn Panel.texts(self) -> List<Text> {
   @lines.map(line => text_of(line).words().list().join(" "))
+}
+
+// The lines, each with the spaces that it starts with.
+pub fn Panel.indented(self) -> List<Text> {
+  @lines.map(line => " ".repeat(line.find_where(cell => cell != ' ') else 0) + text_of(line))
 }
 
 pub fn Panel.unspaced(self) -> Text { unspaced(@texts().join("")) }

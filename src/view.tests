@@ -3,7 +3,7 @@ import extra/tui
 import ./helpers { images }
 import ./model
 import ./notation
-import ./samples { polygon }
+import ./samples { cycle, polygon }
 import ./student { Student, down, end, escape, home, paste, pasted }
 
 const s4 = "(1 2), (1 2 3 4)\r"
@@ -301,6 +301,44 @@ test "a generator that's longer than the screen hides nothing, and scrolls to it
 
   scrolled = screen_after("{keys}\t\t" + down.repeat(30))
   expect scrolled.contains("600)") and scrolled.contains("order 1: e")
+}
+
+// The lines inside a panel, with their indents.
+fn panel_lines(keys: Str, title: Str) -> List<Text> {
+  var reader = Student("")
+  reader.press(keys)
+  reader.read().panel(title).indented()
+}
+
+const h29_keys = pasted(polygon(24)) + "o4\r\r"
+
+test "a long generator breaks between cycles, and its second line is indented" {
+  expect screen_after(h29_keys).starts_with("G › H29 ")
+  expect panel_lines(h29_keys, "Generators")[..2] == [
+    "generators: (1 3)(4 24)(5 23)(6 22)(7 21)(8 20)(9 19)(10 18)(11 17)(12 16)",
+    "              (13 15),",
+  ]
+}
+
+test "so it does among the cosets, where only a name's first line starts at the edge" {
+  lines = panel_lines("{h29_keys}c", each("Left", "Right"))
+  expect lines[1..5] == [
+    "  e,",
+    "  (1 3)(4 24)(5 23)(6 22)(7 21)(8 20)",
+    "    (9 19)(10 18)(11 17)(12 16)",
+    "    (13 15),",
+  ]
+
+  // Two cosets are in view, and the second one's name takes several lines.
+  starts = lines.filter(line => not line.starts_with(" "))
+  expect starts.size == 2 and starts[0].ends_with(":") and not starts[1].ends_with(":")
+}
+
+test "a cycle that's too long for a line is split between points" {
+  expect panel_lines(pasted(cycle(30)) + "\r", "Generators")[..2] == [
+    "generators: (1 2 3 4 5 6 7 8 9 10 11 12 13 14 15 16 17 18 19 20 21 22 23 24",
+    "              25 26 27 28 29 30)",
+  ]
 }
 
 test "long relabelings leave room for the largest proper subgroups" {

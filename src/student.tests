@@ -54,17 +54,20 @@ pub fn Student.read_whole(edit self) -> Screen {
   }
 }
 
-// All that passes through a panel as she scrolls down it, without its spaces.
-pub fn Student.scroll_through(edit self, title: Str) -> Text {
-  var shown = @read().panel(title), text = shown.unspaced()
+// A panel with all the lines that pass through it as she scrolls down.
+pub fn Student.unroll(edit self, title: Str) -> Panel {
+  var shown = @read().panel(title), whole = copy shown
   loop {
     @press(down)
     next = @read().panel(title)
-    if next == shown { return text }
-    text.add(unspaced(text_of(next.lines[next.lines.size - 1])))
+    if next == shown { return whole }
+    whole.lines.push(next.lines[next.lines.size - 1])
     shown = next
   }
 }
+
+// The same, as one text without its spaces.
+pub fn Student.scroll_through(edit self, title: Str) -> Text { @unroll(title).unspaced() }
 
 pub fn unspaced(text: Str) -> Text { text.replace(" ", "") }
 

@@ -1,0 +1,125 @@
+// Where the panels of elements break their lines. These go by a terminal that's too wide to break
+// any element, and tour.tests compares what that shows with the model.
+import random
+import ./samples { polygon }
+import ./student { Panel, Student, down }
+
+const digits = ascii_set("0123456789")
+
+// The part of a name that's on one line, and the column that it starts in.
+type Piece { column: Int, text: Text }
+
+// Takes a name's pieces off the front of the lines, where they must all be, in order.
+fn take_pieces(edit lines: List<Text>, name: Str) -> List<Piece> {
+  var pieces = List<Piece>(), rest = name
+  while not rest.is_empty() {
+    shown = copy lines[0].trim_start()
+    column = lines[0].size - shown.size
+    text = shown.first_bytes(rest.size)
+    expect not text.is_empty() and rest.starts_with(text)
+
+    pieces.push(Piece { column, text })
+    rest = rest[text.size..].trim_start()
+    if text == shown {
+      _ = lines.remove(0)
+    } else {
+      lines[0] = " ".repeat(column + text.size) + shown[text.size..]
+    }
+  }
+
+  pieces
+}
+
+// `width` is how long a line may be.
+fn check_breaks(name: Str, pieces: [Piece], width: Int) {
+  var at = pieces[0].text.size
+  for piece in pieces[1..] {
+    expect piece.column > pieces[0].column
+
+    (before, after) = (name[..at], name[at..])
+    if before.count("(") > before.count(")") {
+      cycle = "({before.cut_last('(').1 else ""}{after.cut(')').0})"
+      expect cycle.size > width - piece.column
+      expect cycle.size > width - pieces[0].column or not name.starts_with(cycle)
+
+      number_start = before[before.trim_end_chars(digits).size..]
+      number_end = after[..after.size - after.trim_start_chars(digits).size]
+      if not after.starts_with(" ") {
+        // A parenthesis stays with its number if there's room for both.
+        extra = if number_start.is_empty() or number_end.is_empty() { 1 } else { 0 }
+        expect number_start.size + number_end.size + extra > width - piece.column
+      }
+    }
+
+    at = name.size - after.trim_start().size + piece.text.size
+  }
+}
+
+fn check_panel(cramped: Panel, roomy: Panel) {
+  scrollbar = 1
+  width = cramped.lines[0].size - scrollbar
+  var lines = cramped.indented()
+  for section in roomy.sections() {
+    (label, members) = section.cut(':')
+    heading = take_pieces(edit lines, "{label}:")
+    check_breaks("{label}:", heading, width)
+    expect heading[0].column == 0
+
+    for member in (members else "").trim().replace(", ", ",\n").lines() {
+      pieces = take_pieces(edit lines, member)
+      check_breaks(member, pieces, width)
+      expect heading.all(piece => piece.column != pieces[0].column)
+    }
+  }
+
+  expect lines.all(line => line.is_empty())
+}
+
+type Corners = Int where 3 <= it <= 8
+type Zeros = Int where 0 <= it <= 18
+type Quotients = Int where 0 <= it <= 2
+type Columns = Int where 40 <= it <= 100
+
+// A polygon's symmetries, with some zeros after the number of each corner.
+fn spread_out(corners: Corners, zeros: Zeros) -> Text {
+  padding = "0".repeat(zeros)
+  polygon(corners).replace(", ", ",").replace(" ", "{padding} ").replace(")", "{padding})")
+}
+
+fn press_both(edit cramped: Student, edit roomy: Student, keys: Str) {
+  cramped.press(keys)
+  roomy.press(keys)
+}
+
+fn open_any(edit cramped: Student, edit roomy: Student, edit rng: random.Rng) {
+  count = roomy.read_whole().panels()[0].rows().size
+  press_both(edit cramped, edit roomy, down.repeat(rng.below(count)) + "\r")
+}
+
+test "all of each element comes into view, in order, broken only where it has to be" (
+  corners: Corners,
+  zeros: Zeros,
+  quotients: Quotients,
+  columns: Columns,
+  seed: u32,
+) {
+  set_time_limit(120s)
+  typed = spread_out(corners, zeros)
+  var cramped = Student(typed, (columns, if columns < 80 { 12 } else { 10 }))
+  var roomy = Student(typed, (400, 40)), rng = random.new(seed)
+  for _ in 0..quotients {
+    press_both(edit cramped, edit roomy, "n")
+    open_any(edit cramped, edit roomy, edit rng)
+    press_both(edit cramped, edit roomy, "/")
+  }
+
+  open_any(edit cramped, edit roomy, edit rng)
+  cramped.press("\t\t")
+  check_panel(cramped.unroll("Generators"), roomy.read_whole().panel("Generators"))
+
+  press_both(edit cramped, edit roomy, "c")
+  for side in roomy.read_whole().panels() {
+    check_panel(cramped.unroll(side.title), side)
+    cramped.press("\t")
+  }
+}

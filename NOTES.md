@@ -14,6 +14,7 @@
 6. Each element is in exactly one coset, and a quotient combines cosets as their elements combine.
 7. A filter hides no subgroup that matches it, and shows none that doesn't.
 8. Pasting permutations one to a line gives the same group as typing them with commas between them.
+9. Wrapping never drops, repeats or reorders any part of an element, and I can bring all of it into view on the small terminals that are named below.
 
 ## Other rules
 - Permutations are applied from right to left, so (1 2)(2 3) is (1 2 3). The identity is written e, and `()` is read as that too.
@@ -24,6 +25,8 @@
 - Subgroups are named H1, H2 and so on, from the largest down, and include the whole group and the trivial one. Their names don't depend on which generators were typed. Each further quotient takes the next letter of H, J, L, M and N, and then starts again.
 - A subgroup is shown with as few generators as it can have, so H1's may differ from those that were typed. The trivial subgroup shows the identity.
 - A row that's too long for its list ends in an ellipsis. An opened subgroup shows its generators and elements in full.
+- Among a subgroup's generators and elements, and on the cosets page, an element that needs several lines breaks between cycles. Only a cycle that's too long for a line is split, and then between points, unless one number is itself too long. A comma or a subgroup's name goes on to the next line if that keeps a cycle whole.
+- An element's later lines start two columns further in than its first. A coset's long name breaks in the same way, and its later lines start six columns in, past all the lines of its members.
 - A subgroup is the first of its own conjugates. Beside each conjugate is an element g that gives it as gHg⁻¹.
 - From 80 columns up, the largest proper subgroups always show their names, orders and types in full. A long g is cut short to leave room for those, and `b` shows all of it.
 - Every row and element can be brought into view on a terminal of at least 40 by 12, or 80 by 10, unless a long chain of quotients fills it with the group's name. Where an opened subgroup's elements and lists would have fewer than ten rows between them, only the part that has the focus is shown.

@@ -58,4 +58,5 @@ These are only tested:
 - **What the screens say.** Tests read the list, the subgroups' pages and the cosets off the screen, and compare them with the model. That includes the names of elements and cosets, types such as D4, and that no subgroup could have fewer generators. They visit every subgroup of 14 sample groups, among them Q8, three other dicyclic groups, SL(2,3), SL(2,5) and S5. For the samples of up to 24 elements, they also visit every quotient, and every quotient of those. They visit a few such pages of random groups, made from swaps of six points or from a sample's elements.
 - **That an opened subgroup's lists can be read at 80 by 24,** and that each row opens the subgroup that it names, mainly on the symmetries of polygons with up to 60 corners.
 - **That small terminals hide nothing.** From 40 by 12 or 80 by 10 up, tests bring each row, element and coset of random groups into view, and read in full what a subgroup's rows cut short. They don't go into quotients.
+- **Where long elements break.** On those terminals, tests follow each element and coset's name through its lines, in quotients too, for polygons whose points have up to 19 digits. Nothing may be lost or out of order, or split where it needn't be.
 - **The keys,** including that the filter is the one that the student's keys asked for, and that going back returns to the same panel and row.

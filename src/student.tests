@@ -141,13 +141,15 @@ pub fn Panel.rows(self) -> List<Row> {
   })))
 }
 
-// Reads a panel of elements, with each section on one line, such as "order 2: (1 2), (1 3)".
+// Reads a panel of elements, with each section on one line, such as "order 2: (1 2), (1 3)". Only a
+// section's first line starts at the edge.
 pub fn Panel.sections(self) -> List<Text> {
   var sections = List<Text>()
-  for line in @texts() {
-    if edit sections.last() is some(section) and is_unfinished(section) {
-      section.add(" {line}")
-    } else if not line.is_empty() {
+  for at, line in @texts() {
+    if line.is_empty() { continue }
+    if @lines[at][0] == ' ' and edit sections.last() is some(section) {
+      section.add(if is_at_a_space(section, line) { " {line}" } else { line })
+    } else {
       sections.push(line)
     }
   }
@@ -155,7 +157,9 @@ pub fn Panel.sections(self) -> List<Text> {
   sections
 }
 
-fn is_unfinished(section: Str) -> Bool {
-  names = section.cut(':').1 else return true
-  names.is_empty() or names.ends_with(",") or names.count("(") > names.count(")")
+// Whether a line break stands for a space. Between two cycles, say, it doesn't.
+fn is_at_a_space(before: Str, after: Str) -> Bool {
+  before.ends_with(",")
+    or before.ends_with(":")
+    or (after[0].is_digit() and not before.ends_with("("))
 }

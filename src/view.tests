@@ -299,7 +299,7 @@ test "a generator that's longer than the screen hides nothing, and scrolls to it
   keys = "\x1b[200~{swaps}\x1b[201~\r\r"  // It's pasted.
   expect screen_after(keys).contains("H2 1 C1 e")
 
-  scrolled = screen_after("{keys}\t\t" + down.repeat(30))
+  scrolled = screen_after("{keys}\t\t" + down.repeat(38))
   expect scrolled.contains("600)") and scrolled.contains("order 1: e")
 }
 

@@ -106,7 +106,7 @@ test "all of each element comes into view, in order, broken only where it has to
   set_time_limit(120s)
   typed = spread_out(corners, zeros)
   var cramped = Student(typed, (columns, if columns < 80 { 12 } else { 10 }))
-  var roomy = Student(typed, (400, 40)), rng = random.new(seed)
+  var roomy = Student(typed, (800, 40)), rng = random.new(seed)
   for _ in 0..quotients {
     press_both(edit cramped, edit roomy, "n")
     open_any(edit cramped, edit roomy, edit rng)

@@ -1,11 +1,17 @@
 // A scrolling panel of elements, in sets that each have a heading.
 import extra/term_ui as ui
 import extra/tui
+import ./breaks
 import ./widgets { bold }
 
 pub data Section { heading: Text, names: List<Text> }
 
+// If either part is too long for the panel, the line takes several rows.
 type Line { heading: Text, text: Text }
+
+// How much further in the later rows start. A heading's go past its members', both first and later.
+const element_overhang = 2
+const heading_overhang = 6
 
 pub fn panel(name: Str, title: Str, sections: [Section]) {
   ui.panel(title, () => ui.with_size((columns, _) => {
@@ -16,19 +22,25 @@ pub fn panel(name: Str, title: Str, sections: [Section]) {
     is_beside = widest <= columns / 2
     indent = if is_beside { widest + 1 } else { 2 }
     scrollbar = 1
+    width = columns - scrollbar
     var lines = List<Line>()
     for section in sections {
       if not is_beside { lines.push(Line { heading: section.heading, text: "" }) }
-      for at, text in pack(section.names, columns - indent - scrollbar) {
+      for at, text in pack(section.names, width - indent) {
         heading = if is_beside and at == 0 { section.heading[..] } else { "" }
         lines.push(Line { heading: heading.pad_end(indent), text })
       }
     }
 
-    ui.scroll_list(name, lines.size, at => ui.styled_text([
-      tui.Run { text: lines[at].heading, style: bold },
-      tui.Run { text: lines[at].text },
-    ]))
+    // Only the lines that are in view get broken, since the others could run to megabytes.
+    ui.scroll_list(name, lines.size, at => {
+      heading_rows = breaks.lines(lines[at].heading, width, heading_overhang)
+      text_rows = breaks.lines(lines[at].text, width - indent, element_overhang)
+      ui.styled_text([
+        tui.Run { text: heading_rows.join("\n"), style: bold },
+        tui.Run { text: text_rows.join("\n" + " ".repeat(indent)) },
+      ])
+    })
   }))
 }
 

@@ -133,6 +133,18 @@ test "Enter descends as far as the trivial subgroup" {
     and screen.contains("No conjugate but itself")
 }
 
+test "a trail that doesn't fit drops whole steps, and says so" {
+  keys = "(1 2), (1 2 3 4 5)" + "\r".repeat(7) + "c"
+  expect screen_after(keys, size: (40, 12)).starts_with("… › H101 › H141 › H156 › cosets ? help\n")
+  expect screen_after(keys + escape.repeat(3), size: (40, 12))
+    .starts_with("G › H1 › H2 › H24 › H101 ? help\n")
+}
+
+test "a last step that's too long by itself keeps its end" {
+  keys = "(1 2)\r" + "{end}\r/".repeat(8)
+  expect screen_after(keys, size: (40, 12)).starts_with("…/H2)/J2)/L2)/M2)/N2)/H2)/J2)/L2 ? help\n")
+}
+
 test "going back restores the filter, the focus and the selection" {
   keys = each("{s4}o8\r{down}", "{s4}o8\r\r{down}", "{s4}o8\r\r\t{down}")
   before = frame_after(keys)

@@ -291,6 +291,34 @@ test "however a page is left, Esc comes back to the same panel and row" (
   }
 }
 
+fn trail_of(edit reader: Student) -> Text { reader.read().lines[0].trim_suffix("? help").trim() }
+
+// With fewer columns, the hint about help leaves the trail none.
+type TrailColumns = Int where 9 <= it <= 60
+
+test "on any walk, the trail is whole, or it says that it's cut and keeps all that it can" (
+  moves: [u8; 24],
+  columns: TrailColumns,
+) {
+  room = columns - "  ? help".size
+  var cramped = Student("(1 2), (1 2 3 4)", (columns, 24))
+  var roomy = Student("(1 2), (1 2 3 4)", (600, 10))
+  for move in moves {
+    keys = ["\r", "{end}\r", "/", "c"][move % 4]
+    cramped.press(keys)
+    roomy.press(keys)
+
+    // All the ways that the trail may be written, from the best to the worst.
+    whole = trail_of(edit roomy)
+    steps = whole.split_text(" › ").list()
+    last = steps[steps.size - 1]
+    allowed = [whole]
+      + List.filled_by(steps.size - 1, dropped => "… › " + steps[dropped + 1..].join(" › "))
+      + List.filled_by(last.size + 1, dropped => "…{last[dropped..]}")
+    expect allowed.first_where(text => text.char_count() <= room) == trail_of(edit cramped)
+  }
+}
+
 // The text between two marks on a screen.
 fn between(screen: Str, before: Str, after: Str) -> Text {
   rest = screen.cut_text(before).1 else panic("the screen doesn't show {before}")

@@ -32,6 +32,7 @@
 - Every row and element can be brought into view on a terminal of at least 40 by 12, or 80 by 10, unless a long chain of quotients fills it with the group's name. Where an opened subgroup's elements and lists would have fewer than ten rows between them, only the part that has the focus is shown.
 - A coset is named after its member that moves the fewest points, with ties going to the lowest cycles.
 - Filters apply to the list of all subgroups. An opened subgroup's lists are never filtered, and a quotient starts with no filter.
+- A trail that doesn't fit starts with `… › `, and shows as many of its last steps as fit whole. If even the last one doesn't fit that way, it shows `…` and as much of that step's end as fits.
 - Going back returns to the panel and the row that the student left, with her filter. A panel of elements starts from its top again.
 - The trivial subgroup isn't labeled Sylow.
 - Dn has order 2n. Abelian, dihedral and dicyclic groups are named, as are A4, S4, A5, S5, F20 and SL(2,3). Any other has a blank type.

@@ -59,4 +59,5 @@ These are only tested:
 - **That an opened subgroup's lists can be read at 80 by 24,** and that each row opens the subgroup that it names, mainly on the symmetries of polygons with up to 60 corners.
 - **That small terminals hide nothing.** From 40 by 12 or 80 by 10 up, tests bring each row, element and coset of random groups into view, and read in full what a subgroup's rows cut short. They don't go into quotients.
 - **Where long elements break.** On those terminals, tests follow each element and coset's name through its lines, in quotients too, for polygons whose points have up to 19 digits. Nothing may be lost or out of order, or split where it needn't be.
+- **The trail at the top,** on random walks and at random widths.
 - **The keys,** including that the filter is the one that the student's keys asked for, and that going back returns to the same panel and row.

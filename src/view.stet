@@ -41,17 +41,32 @@ fn show_page(edit app: App) {
   if app.shows_help and help.show() { app.shows_help = false }
 }
 
-// Shows how the student got here. If that's too long, it keeps the end.
+// Shows how the student got here.
 fn trail_line(trail: [Visit]) {
-  text = trail
-    .map(visit => match visit.page {
-      :list(_) => visit.catalog.name
-      :subgroup(page) => visit.catalog.subgroup_name(page.position)
-      :cosets(_) => "cosets"
-    })
-    .join(" › ")
+  steps = trail.map(visit => match visit.page {
+    :list(_) => visit.catalog.name
+    :subgroup(page) => visit.catalog.subgroup_name(page.position)
+    :cosets(_) => "cosets"
+  })
 
   ui.with_size(height: :fixed(1), (columns, _) => {
-    ui.label(text, style: ui.theme().focus, first_column: max(text.char_count() - columns, 0))
+    ui.label(trail_text(steps, columns), style: ui.theme().focus)
   })
+}
+
+// A trail that's too long keeps as many of its last steps as fit, or else the end of the last one.
+fn trail_text(steps: [Text], columns: Size) -> Text {
+  whole = steps.join(" › ")
+  if whole.char_count() <= columns { return whole }
+
+  var kept = ""
+  for step in reverse steps {
+    longer = " › {step}{kept}"
+    if longer.char_count() >= columns { break }
+    kept = longer
+  }
+
+  // Steps are ASCII, so a byte is a column.
+  if kept.is_empty() { kept = steps[steps.size - 1].last_bytes(max(columns - 1, 0)) }
+  "…{kept}"
 }

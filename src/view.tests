@@ -70,6 +70,20 @@ test "a refusal says why, and leaves the text to be mended" {
   expect screen_after("(12), (123456)\r").contains("more than 120 elements")
 }
 
+test "a repeated point is named before its cycle, which stays in the field" {
+  short = screen_after("(1 2 2 1)\r")
+  expect short.contains("│ > (1 2 2 1) │\n│ Point 2 is repeated in the cycle (1 2 2 1). │")
+
+  long = screen_after(pasted(cycle(400).replace(")", " 7)")))
+  expect long.contains(" 399 400 7) │\n│ Point 7 is repeated in the cycle (1 2 3 ")
+}
+
+test "a very long number doesn't hide why it's refused" {
+  digits = "9".repeat(2000)
+  expect screen_after(pasted("(1 {digits})")).contains("can't be a point")
+  expect screen_after(pasted("(1 2), ({digits})")).contains("could be one point or several")
+}
+
 test "each example is the group that its title says" {
   example = each(start.Example.all)
   screen = screen_after(down.repeat(Int(example) + 1) + "\r")

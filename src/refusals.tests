@@ -1,0 +1,43 @@
+// However much was typed, a refusal's reason is on the screen.
+import ./student { Student, unspaced }
+
+type Columns = Int where 40 <= it <= 100
+type Length = Int where 0 <= it <= 600
+type FewPoints = Int where 1 <= it <= 6
+
+// What she can read after pasting this into the lowest terminal of its width, without the spaces.
+fn refusal(typed: Str, columns: Columns) -> Text {
+  var student = Student(typed, (columns, if columns < 80 { 12 } else { 10 }))
+  student.read().panel("Small Group Explorer").unspaced()
+}
+
+test "the first point that's met a second time is named" (
+  drawn: [FewPoints; 7],
+  between: Length,
+  columns: Columns,
+) {
+  // Seven of six points must repeat. The ones between them are all different.
+  var points = drawn.map(point => Int(point))
+  points = points[..1] + List.filled_by(between, at => at + 7) + points[1..]
+  var met = Set<Int>()
+  repeated = points.first_where(point => not met.add(point)) else panic("none repeats")
+
+  typed = "(1 2), (" + points.map(point => "{point}").join(" ") + ")"
+  reason = "Point {repeated} is repeated in the cycle ({points[0]}"
+  expect refusal(typed, columns).contains(unspaced(reason))
+}
+
+test "a number of any length leaves room for what's wrong with it" (
+  length: Length,
+  columns: Columns,
+) {
+  (zeros, nines) = ("0".repeat(length + 1), "9".repeat(length + 19))
+  (typed, reason) = each(
+    ("(1 {zeros})", "can't be a point."),
+    ("(1 {nines})", "can't be a point."),
+    ("(1 2), (1{zeros})", "could be one point or several."),
+    ("(1{"2".repeat(length + 2)})", "Point 2 is repeated"),
+  )
+
+  expect refusal(typed, columns).contains(unspaced(reason))
+}

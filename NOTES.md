@@ -21,6 +21,7 @@
 - Points are numbered from 1, up to the largest 64-bit integer. Spaces or commas separate them.
 - (123) means (1 2 3) if no cycle in the input separates its points. Otherwise it's refused as ambiguous.
 - In a paste, a line break (LF, CR or CRLF) between a `)` or `e` and a following `(` or `e` separates two permutations, if only blanks and more line breaks lie between them. The field shows one comma and one space for that whole gap. Any other line break is a blank: inside a cycle, beside a comma, or at either end of the paste.
+- A cycle that repeats a point is refused with the reason first: "Point 7 is repeated in the cycle (1 7 2 7)." It names the first point that's met a second time, reading from the left. The other refusals quote at most 30 digits of a number, and then an ellipsis, so that their reasons stay in view.
 - Refused input stays in the field to be mended, and the old group stays until a new one is accepted.
 - Subgroups are named H1, H2 and so on, from the largest down, and include the whole group and the trivial one. Their names don't depend on which generators were typed. Each further quotient takes the next letter of H, J, L, M and N, and then starts again.
 - A subgroup is shown with as few generators as it can have, so H1's may differ from those that were typed. The trivial subgroup shows the identity.

@@ -54,6 +54,7 @@ Each multiplication table is checked against the laws of a group when it's built
 
 These are only tested:
 - **Reading and writing cycles,** on examples and against a separate plain model.
+- **Refusals.** On small terminals, the reason stays in view however long the cycle or the number is. The search for a cycle's first repeated point is proved, but not the message that names it.
 - **Pasted lines.** Random permutations, pasted one to a line with every kind of line break, give the same screen as typing them with commas.
 - **What the screens say.** Tests read the list, the subgroups' pages and the cosets off the screen, and compare them with the model. That includes the names of elements and cosets, types such as D4, and that no subgroup could have fewer generators. They visit every subgroup of 14 sample groups, among them Q8, three other dicyclic groups, SL(2,3), SL(2,5) and S5. For the samples of up to 24 elements, they also visit every quotient, and every quotient of those. They visit a few such pages of random groups, made from swaps of six points or from a sample's elements.
 - **That an opened subgroup's lists can be read at 80 by 24,** and that each row opens the subgroup that it names, mainly on the symmetries of polygons with up to 60 corners.

@@ -7,7 +7,7 @@ pub type Mistake =
   | expected_point
   | expected_comma
   | bad_point(Text)
-  | repeated_point(Text)
+  | repeated_point(Point, cycle: Text)
   | ambiguous_cycle(Text)
 
 pub fn Mistake.message(self) -> Text {
@@ -15,11 +15,18 @@ pub fn Mistake.message(self) -> Text {
     :expected_cycle => "Expected a permutation, written in cycles such as (1 2 3)."
     :expected_point => "Expected a point's number, or a ) to close the cycle."
     :expected_comma => "Expected a comma before the next permutation."
-    :bad_point(digits) => "{digits} can't be a point. Points run from 1 to {Int.max_value()}."
-    :repeated_point(cycle) => "The cycle ({cycle}) repeats a point."
-    :ambiguous_cycle(digits) =>
-      "({digits}) could be one point or several. Add spaces, or leave out a point that stays put."
+    :bad_point(digits) =>
+      "{shortened(digits)} can't be a point. Points run from 1 to {Int.max_value()}."
+    :repeated_point(point, cycle) => "Point {point} is repeated in the cycle ({cycle})."
+    :ambiguous_cycle(digits) => "({shortened(digits)}) could be one point or several. Add spaces, or leave out a point that stays put."
   }
+}
+
+// With more, a number could push the reason that follows it off a small screen.
+const most_digits_quoted = 30
+
+fn shortened(digits: Str) -> Text {
+  if digits.size <= most_digits_quoted { digits } else { "{digits[..most_digits_quoted]}…" }
 }
 
 const digit_set = ascii_set("0123456789")
@@ -102,7 +109,21 @@ fn read_cycle(cycle: WrittenCycle, is_compact: Bool) -> Permutation {
     else => cycle.map(digits => read_point(digits))
   }
 
-  Permutation.cycle(points) else fail Mistake.repeated_point(cycle.join(" "))
+  if first_repeat(points) is some(at) { fail Mistake.repeated_point(points[at], cycle.join(" ")) }
+  Permutation.cycle(points) else panic("no point is repeated")
+}
+
+// The position at which a point is first met a second time.
+fn first_repeat(points: [Point]) -> Size? {
+  claim if result is some(at) { at < points.size and points[..at].has(points[at]) }
+  claim every at in 0..(result else points.size) { not points[..at].has(points[at]) }
+
+  var met = Set<Point>()
+  for at, point in points {
+    if not met.add(point) { return at }
+  }
+
+  none
 }
 
 fn read_point(digits: Str) -> Point {

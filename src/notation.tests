@@ -25,7 +25,7 @@ test "an unfinished cycle is refused" {
 expect read_all("(1 2) 3") fails :expected_comma
 expect read_all("(0 1)") fails :bad_point("0")
 expect read_all("(1 9223372036854775808)") fails :bad_point("9223372036854775808")
-expect read_all("(1 2 1)") fails :repeated_point("1 2 1")
+expect read_all("(1 2 1)") fails :repeated_point(1, "1 2 1")
 expect read_all("(12), (1 2 3)") fails :ambiguous_cycle("12")
 
 test on_one_line {

@@ -1,9 +1,7 @@
 # Notes
 
 ## Open questions about the spec
-- **How many is "about a hundred"?** Taken as 120, so that all the rearrangements of five points fit. A larger group is refused, and never cut short.
-- **What are a subgroup's "largest proper subgroups"?** Taken as its maximal subgroups: those with nothing between them and it. They can differ in size, as A4, D4 and S3 do in S4. If only the biggest were listed, a descent would miss some subgroups.
-- **Normal in what?** Conjugates, cosets, quotients and labels refer to the whole group, however far the student has descended. Inside a quotient, the whole group is that quotient.
+There are none.
 
 ## Rules that must always hold
 1. My group is all the combinations of the permutations that I gave, and nothing else.
@@ -17,6 +15,9 @@
 9. Wrapping never drops, repeats or reorders any part of an element, and I can bring all of it into view on the small terminals that are named below.
 
 ## Other rules
+- A group may have up to 120 elements. A larger one is refused, and never cut short.
+- A subgroup's "largest proper subgroups" are its maximal ones: those with nothing between them and it. They can differ in size, as A4, D4 and S3 do in S4.
+- Normal means normal in the whole group, however far the student has descended, and conjugates, cosets, quotients and the other labels refer to it too. Inside a quotient, the whole group is that quotient.
 - Permutations are applied from right to left, so (1 2)(2 3) is (1 2 3). The identity is written e, and `()` is read as that too.
 - Points are numbered from 1, up to the largest 64-bit integer. Spaces or commas separate them.
 - (123) means (1 2 3) if no cycle in the input separates its points. Otherwise it's refused as ambiguous.
@@ -37,4 +38,6 @@
 - Going back returns to the panel and the row that the student left, with her filter. A panel of elements starts from its top again.
 - The trivial subgroup isn't labeled Sylow.
 - Dn has order 2n. Abelian, dihedral and dicyclic groups are named, as are A4, S4, A5, S5, F20 and SL(2,3). Any other has a blank type.
+- The mouse is on.
+- A paste may be of any size, though a huge one can take seconds and hundreds of megabytes.
 - Nothing is saved. The exit code is 0 after quitting, 130 after Ctrl-C, and 1 if there's no terminal.

@@ -5,7 +5,7 @@ A full-screen terminal program for exploring a small finite group. Give it a few
     stet build
     tmp/main
 
-Type permutations as cycles, with commas between them, or press Down to pick an example. It looks best on a terminal of at least 80 by 24. On a short one, Tab swaps a subgroup's lists for its elements.
+Type permutations as cycles, with commas between them, or press Down to pick an example. It looks best on a terminal of at least 80 by 24. On a short one, Tab swaps a subgroup's lists for its elements. The mouse is on, so most terminals need Shift held down to select and copy text.
 
 You can also paste permutations one to a line, and the field shows a comma between them. Cycles side by side on one line are still multiplied. That has two limits:
 - A permutation that was wrapped between two cycles is read as two, unless you delete the comma.

@@ -28,7 +28,11 @@ fn main() {
   terminal = Exec.stream(child, :input) else panic("it has no terminal")
   var screen = tui.Pane.new(80, 24, 0)
   wait_for(terminal, edit screen, "Small Group Explorer")
-  terminal.add("(12), (12345)\r".bytes)
+
+  // This is a paste of two lines, as a terminal marks it.
+  terminal.add("\x1b[200~(12)\r(12345)\x1b[201~".bytes)
+  wait_for(terminal, edit screen, "> (12), (12345)")
+  terminal.add("\r".bytes)
   wait_for(terminal, edit screen, "156 subgroups")
   terminal.add("o1\r\r/".bytes)
   wait_for(terminal, edit screen, "G/H156 ≅ S5")

@@ -257,7 +257,13 @@ test "any walk on any terminal stays on pages that fit their subgroups" (
       expect page.maximal == visit.catalog.lattice.maximal_in(page.position)
     }
 
-    events = session.active_events().filter(event => event != :key(:char('q'), :plain))
+    var events = session.active_events().filter(event => event != :key(:char('q'), :plain))
+
+    // A session doesn't list the keys that our own field takes.
+    if app.is_choosing_group {
+      events += [:key(:char('e'), :plain), :key(:backspace, :plain)]
+    }
+
     session.send_event(events[choice % events.size])
   }
 }

@@ -13,11 +13,13 @@ There are none.
 7. A filter hides no subgroup that matches it, and shows none that doesn't.
 8. Pasting permutations one to a line gives the same group as typing them with commas between them.
 9. Wrapping never drops, repeats or reorders any part of an element, and I can bring all of it into view on the small terminals that are named below.
+10. Each relative is exactly the subgroup that its definition gives, in the group that I'm in.
+11. K is listed above H just when H is one of K's largest proper subgroups, and its row says yes just when H's normalizer contains K.
 
 ## Other rules
 - A group may have up to 120 elements. A larger one is refused, and never cut short.
 - A subgroup's "largest proper subgroups" are its maximal ones: those with nothing between them and it. They can differ in size, as A4, D4 and S3 do in S4.
-- Normal means normal in the whole group, however far the student has descended, and conjugates, cosets, quotients and the other labels refer to it too. Inside a quotient, the whole group is that quotient.
+- Normal means normal in the whole group, however far the student has descended, and conjugates, cosets, quotients and the other labels refer to it too. Inside a quotient, the whole group is that quotient. The one exception is the yes or no beside a subgroup above H, which says whether H is normal in that subgroup, and changes nothing else.
 - Permutations are applied from right to left, so (1 2)(2 3) is (1 2 3). The identity is written e, and `()` is read as that too.
 - Points are numbered from 1, up to the largest 64-bit integer. Spaces or commas separate them.
 - (123) means (1 2 3) if no cycle in the input separates its points. Otherwise it's refused as ambiguous.
@@ -32,8 +34,19 @@ There are none.
 - A subgroup is the first of its own conjugates. Beside each conjugate is an element g that gives it as gHg⁻¹.
 - From 80 columns up, the largest proper subgroups always show their names, orders and types in full. A long g is cut short to leave room for those, and `b` shows all of it.
 - Every row and element can be brought into view on a terminal of at least 40 by 12, or 80 by 10, unless a long chain of quotients fills it with the group's name. Where an opened subgroup's elements and lists would have fewer than ten rows between them, only the part that has the focus is shown.
+- A subgroup H has six relatives, always in this order, where G is the whole group. One subgroup may fill several roles, and it may be H itself.
+  - The normalizer is every g in G for which gHg⁻¹ is H.
+  - The centralizer is every g in G that commutes with all of H.
+  - The center is every element of H that commutes with all of H.
+  - The commutator is generated by every aba⁻¹b⁻¹, for a and b in H.
+  - The core is the largest subgroup of H that's normal in G.
+  - The normal closure is the smallest subgroup that contains H and is normal in G.
+- The page of relatives opens on the normalizer, and explains the selected role while that list has the focus. Enter opens any row's subgroup, even H itself.
+- The smallest subgroups above H come in the order of the list of all subgroups. For the whole group, the page says that nothing is above it.
+- Inside a quotient, the page of relatives says where H comes from, as in `J2 = H2/H13`: the members of J2's cosets make up H2, and H13 was divided out. That goes back just one quotient, and can't be opened.
+- At 80 by 24, all six relatives are in view together, and only generators are cut short. On the small terminals above, a row's role, name and yes or no are never cut short.
 - A coset is named after its member that moves the fewest points, with ties going to the lowest cycles.
-- Filters apply to the list of all subgroups. An opened subgroup's lists are never filtered, and a quotient starts with no filter.
+- Filters apply to the list of all subgroups. An opened subgroup's lists and those on its page of relatives are never filtered, and a quotient starts with no filter.
 - A trail that doesn't fit starts with `… › `, and shows as many of its last steps as fit whole. If even the last one doesn't fit that way, it shows `…` and as much of that step's end as fits.
 - Going back returns to the panel and the row that the student left, with her filter. A panel of elements starts from its top again.
 - The trivial subgroup isn't labeled Sylow.

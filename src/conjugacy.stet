@@ -42,12 +42,20 @@ pub fn is_normal(group: Group, set: Subset) -> Bool {
   claim result == is_own_only_conjugate(group, set)
 
   for g in 0..group.order {
-    image = conjugate_set(group, set, g)
-    proof conjugate_is_unique(group, set, g, image, set)
-    if image != set { return false }
+    if not is_normalized_by(group, set, g) { return false }
   }
 
   true
+}
+
+// Relabeling by g gives the same set.
+pub fn is_normalized_by(group: Group, set: Subset, g: Element) -> Bool {
+  require g < group.order
+  claim result == is_conjugate_by(group, set, g, set)
+
+  image = conjugate_set(group, set, g)
+  proof conjugate_is_unique(group, set, g, image, set)
+  image == set
 }
 
 proof fn conjugate_is_unique(group: Group, set: Subset, g: Element, a: Subset, b: Subset) {
@@ -76,8 +84,7 @@ pub fn conjugates(lattice: Lattice, position: Size) -> List<Conjugate> {
   var found = List<Conjugate>()
   for relabeling in 0..lattice.group.order {
     image = conjugate_set(lattice.group, lattice.subgroups[position].members, relabeling)
-    at = lattice.subgroups.find_where(subgroup => subgroup.members == image)
-      else panic("a conjugate of a subgroup is a subgroup")
+    at = lattice.position_of(image)
     prove leads_to(lattice, position, relabeling, at)
     if not found.any(listed => listed.position == at) {
       found.push(Conjugate { position: at, relabeling })

@@ -68,6 +68,13 @@ proof fn largest_is_everything(group: Group, subgroups: [Subgroup]) {
 
 pub fn Lattice.positions(self) -> List<Size> { List.filled_by(@subgroups.size, at => Size(at)) }
 
+// Panics unless the set is a subgroup.
+pub fn Lattice.position_of(self, set: Subset) -> Size {
+  claim result < @subgroups.size and @subgroups[result].members == set
+
+  @subgroups.find_where(subgroup => subgroup.members == set) else panic("it isn't a subgroup")
+}
+
 spec fn is_proper_subset(inner: Subset, outer: Subset) -> Bool {
   opaque
 

@@ -130,6 +130,26 @@ pub fn conjugates(group: [Images], set: [Images]) -> List<List<Images>> {
   Set.of(group.map(labels => relabeled(set, labels))).keys().sorted()
 }
 
+fn inverse(permutation: Images) -> Images {
+  List.filled_by(permutation.size, point => Int(permutation.find(point) else panic("it's lost")))
+}
+
+// The normalizer, centralizer, center, commutator, core and normal closure. The program searches
+// the normal subgroups for the last two, so this intersects and joins the conjugates.
+pub fn relatives(group: [Images], set: [Images]) -> List<List<Images>> {
+  centralizer = group.filter(g => set.all(h => combine(g, h) == combine(h, g))).sorted()
+  commutators = set.flat_map(a => set.map(b => combine(combine(a, b), inverse(combine(b, a)))))
+  copies = conjugates(group, set)
+  [
+    group.filter(g => relabeled(set, g) == set).sorted(),
+    centralizer,
+    set.filter(h => centralizer.has(h)),
+    words_in(Set.of(commutators).keys()),
+    set.filter(h => copies.all(other => other.has(h))),
+    words_in(Set.of(copies.flat_map(other => other)).keys()),
+  ]
+}
+
 pub fn left_coset(g: Images, set: [Images]) -> List<Images> { set.map(h => combine(g, h)).sorted() }
 
 pub fn right_coset(set: [Images], g: Images) -> List<Images> {

@@ -37,6 +37,16 @@ pub fn Subset.list(self) -> List<Element> {
   members
 }
 
+pub fn Subset.intersection(self, other: Subset) -> Subset {
+  claim every element in 0..max_order {
+    result.has(element) == (@has(element) and other.has(element))
+  }
+
+  var common = Subset.empty()
+  for element in 0..max_order { common.flags[element] = @has(element) and other.has(element) }
+  common
+}
+
 pub spec fn is_subset(inner: Subset, outer: Subset) -> Bool {
   every element in 0..max_order {
     if inner.has(element) { outer.has(element) }

@@ -1,4 +1,4 @@
-// A group's subgroups in a numbered list, and which ones lie just below each.
+// A group's subgroups in a numbered list, and which ones lie just below and above each.
 import ./group { Element, Group }
 import ./search { find_subgroups }
 import ./span { is_generated_by, is_subgroup }
@@ -109,6 +109,40 @@ pub fn Lattice.maximal_in(self, outer: Size) -> List<Size> {
   claim are_the_maximal(self, outer, result)
 
   @positions().filter(inner => @is_maximal_in(inner, outer))
+}
+
+pub spec fn are_just_above(lattice: Lattice, inner: Size, listed: [Size]) -> Bool {
+  subgroups = lattice.subgroups
+  inner < subgroups.size
+    and listed.is_sorted()
+    and listed.all_distinct(outer => outer)
+    and (every outer in listed { outer < subgroups.size })
+    and every outer in 0..subgroups.size {
+      listed.has(outer)
+        == is_maximal(lattice.group, subgroups[inner].members, subgroups[outer].members)
+    }
+}
+
+// The subgroups that have the one at `inner` among their largest proper subgroups.
+pub fn Lattice.just_above(self, inner: Size) -> List<Size> {
+  require inner < @subgroups.size
+  claim are_just_above(self, inner, result)
+
+  @positions().filter(outer => @is_just_above(outer, inner))
+}
+
+// This answers as `is_maximal_in` does, but searches from the smallest subgroup up. Of the
+// thousands that can be above a small one, that soon rules out all but the lowest.
+fn Lattice.is_just_above(self, outer: Size, inner: Size) -> Bool {
+  require inner < @subgroups.size, outer < @subgroups.size
+  claim result == is_maximal(@group, @subgroups[inner].members, @subgroups[outer].members)
+
+  if not @is_below(inner, outer) { return false }
+  for between in reverse 0..@subgroups.size {
+    if @is_below(between, outer) and @is_below(inner, between) { return false }
+  }
+
+  true
 }
 
 pub fn Lattice.is_maximal_in(self, inner: Size, outer: Size) -> Bool {

@@ -32,3 +32,11 @@ test "the subgroups' positions don't depend on which generators were typed" {
   every_element = sample.elements().reversed().map(element => model.write(element)).join(", ")
   expect Lattice(generated(every_element).group) == Lattice(generated(sample.typed).group)
 }
+
+test "going up is the reverse of going down" {
+  lattice = Lattice(generated(each(Sample.all).typed).group)
+  below = lattice.positions().map(outer => lattice.maximal_in(outer))
+  for inner in lattice.positions() {
+    expect lattice.just_above(inner) == lattice.positions().filter(outer => below[outer].has(inner))
+  }
+}

@@ -115,6 +115,12 @@ pub fn maximal(all: [List<Images>], outer: [Images]) -> List<List<Images>> {
   })
 }
 
+// The subgroups that have `inner` among their largest proper subgroups, in the order of `all`.
+pub fn above(all: [List<Images>], inner: [Images]) -> List<List<Images>> {
+  larger = all.filter(outer => is_inside(inner, outer))
+  larger.filter(outer => not larger.any(other => is_inside(other, outer)))
+}
+
 // Where a permutation sent p to q, its copy sends labels[p] to labels[q].
 pub fn relabeled(set: [Images], labels: Images) -> List<Images> {
   set
@@ -129,6 +135,8 @@ pub fn relabeled(set: [Images], labels: Images) -> List<Images> {
 pub fn conjugates(group: [Images], set: [Images]) -> List<List<Images>> {
   Set.of(group.map(labels => relabeled(set, labels))).keys().sorted()
 }
+
+pub fn is_normal_in(set: [Images], outer: [Images]) -> Bool { conjugates(outer, set).size == 1 }
 
 fn inverse(permutation: Images) -> Images {
   List.filled_by(permutation.size, point => Int(permutation.find(point) else panic("it's lost")))

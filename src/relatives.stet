@@ -1,9 +1,9 @@
-// The subgroups that a subgroup determines, such as its normalizer and its center.
+// The subgroups that a subgroup determines, such as its normalizer, and those just above it.
 import ./conjugacy {
   conjugate, is_conjugate_by, is_normal, is_normalized_by, is_own_only_conjugate,
 }
 import ./group { Element, Group, max_order }
-import ./lattice { Lattice }
+import ./lattice { Lattice, are_just_above }
 import ./span { is_in_group, is_subgroup, span }
 import ./subset { Subset, is_subset }
 
@@ -206,4 +206,38 @@ fn normal_closure(lattice: Lattice, set: Subset) -> Size {
   lattice.subgroups.find_last_where(
     outer => set.is_within(outer.members) and is_normal(lattice.group, outer.members)
   ) else panic("the whole group is normal")
+}
+
+// A subgroup's position, and whether the one below it is normal in it.
+pub data Above { position: Size, normalizes: Bool }
+
+// Each says yes just when all of its members are in the normalizer.
+pub spec fn are_the_above(lattice: Lattice, position: Size, found: [Above]) -> Bool {
+  are_just_above(lattice, position, found.map(above => above.position)) and every above in found {
+    above.position < lattice.subgroups.size
+      and above.normalizes == is_normal_in(
+        lattice.group,
+        lattice.subgroups[position].members,
+        lattice.subgroups[above.position].members,
+      )
+  }
+}
+
+spec fn is_normal_in(group: Group, inner: Subset, outer: Subset) -> Bool {
+  opaque
+
+  every g in 0..max_order {
+    if outer.has(g) { is_conjugate_by(group, inner, g, inner) }
+  }
+}
+
+// The smallest subgroups above the one at `position`.
+pub fn smallest_above(lattice: Lattice, position: Size) -> List<Above> {
+  require position < lattice.subgroups.size
+  claim are_the_above(lattice, position, result)
+
+  normalizing = normalizer(lattice.group, lattice.subgroups[position].members)
+  lattice.just_above(position).map(outer => {
+    Above { position: outer, normalizes: lattice.subgroups[outer].members.is_within(normalizing) }
+  })
 }

@@ -21,7 +21,7 @@ test derived_orders {
   "(147)(285), (13)(26)(57)"   => [48, 24, 8, 2, 1]
 }
 
-test "every subgroup's relatives are the model's" (recipe: Recipe) {
+test "every subgroup's relatives, and the subgroups above it, are the model's" (recipe: Recipe) {
   set_time_limit(120s)  // The model is slow on groups of 120.
   made = generated(recipe.typed())
   lattice = Lattice(made.group)
@@ -29,5 +29,7 @@ test "every subgroup's relatives are the model's" (recipe: Recipe) {
   sets = lattice.subgroups.map(subgroup => modeled(made, subgroup.members))
   for at, set in sets {
     expect Role.all.map(role => sets[relative(lattice, at, role)]) == model.relatives(elements, set)
+    expect smallest_above(lattice, at).map(above => (sets[above.position], above.normalizes))
+      == model.above(sets, set).map(outer => (outer, model.is_normal_in(set, outer)))
   }
 }

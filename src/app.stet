@@ -9,6 +9,7 @@ import ./group { max_order }
 import ./lattice { are_the_maximal }
 import ./notation { Mistake }
 import ./properties { Property }
+import ./relatives { Above, are_the_above, are_the_relatives, relatives_of, smallest_above }
 
 pub data ListPage {
   filter: Filter = Filter {},
@@ -58,10 +59,27 @@ pub type CosetsPage {
   pub side: Side = :left,
 }
 
-pub type Page = list(ListPage) | subgroup(SubgroupPage) | cosets(CosetsPage)
+pub type RelativesPane = roles | above
+
+pub type RelativesPage {
+  pub readonly position: Size,
+  // The position of the subgroup that fills each role.
+  pub readonly relatives: List<Size>,
+  pub readonly above: List<Above>,
+  pub selected_role: Size = 0,
+  pub selected_above: Size = 0,
+  // Where the focus is.
+  pub pane: RelativesPane = :roles,
+}
+
+pub type Page =
+  | list(ListPage)
+  | subgroup(SubgroupPage)
+  | cosets(CosetsPage)
+  | relatives(RelativesPage)
 
 // Where a page can lead. Each case holds the position of a subgroup in the current catalog.
-pub type Link = subgroup(Size) | cosets(Size) | quotient(Size)
+pub type Link = subgroup(Size) | cosets(Size) | relatives(Size) | quotient(Size)
 
 // The state is copied for every key, so visits share their catalog.
 pub data Visit { catalog: Frozen<Catalog>, page: Page }
@@ -123,6 +141,11 @@ spec fn answers(visit: Visit, catalog: Catalog, link: Link) -> Bool {
       and lattice.subgroups.get(position) is some(subgroup)
       and are_the_cosets(lattice.group, subgroup.members, :left, page.left)
       and are_the_cosets(lattice.group, subgroup.members, :right, page.right)
+    :relatives(position) => visit.catalog.value == catalog
+      and visit.page is :relatives(page)
+      and page.position == position
+      and are_the_relatives(lattice, position, page.relatives)
+      and are_the_above(lattice, position, page.above)
     :quotient(position) => visit.page == :list(ListPage {})
       and position < catalog.facts.size
       and catalog.quotient(position) == visit.catalog.value
@@ -143,6 +166,11 @@ fn destination(catalog: Frozen<Catalog>, link: Link) -> Visit {
       left = cosets_of(catalog.lattice.group, members, :left)
       right = cosets_of(catalog.lattice.group, members, :right)
       Visit { catalog, page: :cosets(CosetsPage { position, left, right }) }
+    }
+    :relatives(position) => {
+      above = smallest_above(catalog.lattice, position)
+      page = RelativesPage { position, relatives: relatives_of(catalog.lattice, position), above }
+      Visit { catalog, page: :relatives(page) }
     }
     :quotient(position) => first_visit(
       catalog.quotient(position) else panic("only a normal subgroup links to a quotient")

@@ -115,6 +115,8 @@ pub fn Catalog.subgroup_name(self, position: Size) -> Text {
   "{Char(letters[@depth % letters.size])}{position + 1}"
 }
 
+pub fn Catalog.index(self, position: Size) -> Int { @lattice.group.order / @facts[position].order }
+
 pub fn Catalog.coset_name(self, position: Size, side: Side, coset: Coset) -> Text {
   match side {
     :left => @element_names[coset.representative] + @subgroup_name(position)

@@ -17,7 +17,7 @@ pub table Role   | label: Str {
 }
 
 // What each role means. It's `relative` that fills the role, for `set`.
-pub spec fn fills(group: Group, role: Role, set: Subset, relative: Subset) -> Bool {
+spec fn fills(group: Group, role: Role, set: Subset, relative: Subset) -> Bool {
   opaque
 
   match role {
@@ -30,8 +30,24 @@ pub spec fn fills(group: Group, role: Role, set: Subset, relative: Subset) -> Bo
   }
 }
 
+pub spec fn are_the_relatives(lattice: Lattice, position: Size, found: [Size]) -> Bool {
+  subgroups = lattice.subgroups
+  position < subgroups.size and found.size == Role.all.size and every row, at in found {
+    at < subgroups.size
+      and fills(lattice.group, Role.all[row], subgroups[position].members, subgroups[at].members)
+  }
+}
+
+// A position for each role, in order.
+pub fn relatives_of(lattice: Lattice, position: Size) -> List<Size> {
+  require position < lattice.subgroups.size
+  claim are_the_relatives(lattice, position, result)
+
+  Role.all.map(role => relative(lattice, position, role))
+}
+
 // The position of the subgroup that fills this role for the one at `position`.
-pub fn relative(lattice: Lattice, position: Size, role: Role) -> Size {
+fn relative(lattice: Lattice, position: Size, role: Role) -> Size {
   require position < lattice.subgroups.size
   claim result < lattice.subgroups.size
   claim fills(

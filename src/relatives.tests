@@ -28,7 +28,7 @@ test "every subgroup's relatives, and the subgroups above it, are the model's" (
   elements = made.permutations.map(element => images(element))
   sets = lattice.subgroups.map(subgroup => modeled(made, subgroup.members))
   for at, set in sets {
-    expect Role.all.map(role => sets[relative(lattice, at, role)]) == model.relatives(elements, set)
+    expect relatives_of(lattice, at).map(other => sets[other]) == model.relatives(elements, set)
     expect smallest_above(lattice, at).map(above => (sets[above.position], above.normalizes))
       == model.above(sets, set).map(outer => (outer, model.is_normal_in(set, outer)))
   }

@@ -33,7 +33,7 @@ fn Student.look(edit self) -> tui.Frame {
 
 pub fn Student.read(edit self) -> Screen { Screen(@look().text()) }
 
-// The name of the subgroup that's selected.
+// The first word of the row that's selected, which is a subgroup's name or its role.
 pub fn Student.selection(edit self) -> Text { ui.highlighted_text(@look()).cut(' ').0 }
 
 // Enlarges the terminal until nothing is cut short or needs scrolling.
@@ -125,13 +125,13 @@ pub fn Panel.unspaced(self) -> Text { unspaced(@texts().join("")) }
 // A row's cells, by the titles of their columns.
 pub type Row = Map<Text, Text>
 
-// Reads a table, each of whose columns starts where its title does.
+// Reads a table, each of whose columns starts where its title does, at a capital letter.
 pub fn Panel.rows(self) -> List<Row> {
-  top = @lines.find_where(line => text_of(line).starts_with("Name")) else panic("it has no table")
+  top = @lines.find_where(line => text_of(line).contains("Name")) else panic("it has no table")
   header = @lines[top]
   var edges: List<Int> = [0]
   for at in 1..header.size {
-    if header[at - 1] == ' ' and header[at] != ' ' { edges.push(at) }
+    if header[at - 1] == ' ' and header[at] is 'A'..='Z' { edges.push(at) }
   }
 
   edges.push(header.size)

@@ -159,6 +159,29 @@ fn check_conjugates(panel: Panel, group: Expected, list: [Listed], opened: Liste
     == if rows.size == 1 { "No conjugate but itself" } else { "{rows.size} conjugates" }
 }
 
+fn check_relatives(screen: Screen, group: Expected, list: [Listed], opened: Listed) {
+  expect screen.lines[1] == headline(opened.row["Name"], opened)
+
+  rows = screen.panel("Relatives").rows()
+  expected = model.relatives(group.names.keys(), opened.set)
+  expect rows.map(row => row["Role"])
+    == ["Normalizer", "Centralizer", "Center", "Commutator", "Core", "Normal closure"]
+  expect rows.map(row => subgroup_in(row, ["Order", "Type", "Generators"], list)) == expected
+  expect rows.map(row => row["Index"]) == expected.map(set => "{group.names.size / set.size}")
+  check_above(screen.panels()[1], list, opened)
+}
+
+fn check_above(panel: Panel, list: [Listed], opened: Listed) {
+  rows = panel.rows()
+  expected = model.above(list.map(listed => listed.set), opened.set)
+  expect rows.map(row => subgroup_in(row, ["Order", "Type", "Generators"], list)) == expected
+  expect rows.map(row => row["{opened.row["Name"]} normal in it?"])
+    == expected.map(outer => copy if model.is_normal_in(opened.set, outer) { "yes" } else { "no" })
+  expect panel.title
+    == expected.size.with_noun("smallest subgroup above", "smallest subgroups above")
+  expect panel.texts()[0].starts_with("Nothing is above") == (opened.set == list[0].set)
+}
+
 fn check_cosets(screen: Screen, group: Expected, opened: Listed) {
   name = opened.row["Name"]
   left = group.cosets(g => model.left_coset(g, opened.set))
@@ -188,8 +211,8 @@ fn coset_sections(
   })
 }
 
-// Checks the list, and the page, cosets and quotient of each subgroup that `choose` picks. It gets
-// the list, and returns positions in it.
+// Checks the list, and the page, relatives, cosets and quotient of each subgroup that `choose`
+// picks. It gets the list, and returns positions in it.
 fn tour(
   edit student: Student,
   group: Expected,
@@ -212,7 +235,9 @@ fn tour(
         student.press(escape)
       }
 
-      student.press("c")
+      student.press("r")
+      check_relatives(student.read_whole(), group, list, listed)
+      student.press(escape + "c")
       check_cosets(student.read_whole(), group, listed)
       student.press(escape + escape)
     }

@@ -4,6 +4,7 @@ import ./app { App, Visit }
 import ./screens/cosets
 import ./screens/help
 import ./screens/list
+import ./screens/relatives
 import ./screens/start
 import ./screens/subgroup
 
@@ -26,6 +27,7 @@ fn show_page(edit app: App) {
       :list(page) => list.show(catalog, edit page)
       :subgroup(page) => subgroup.show(catalog, edit page)
       :cosets(page) => cosets.show(catalog, edit page)
+      :relatives(page) => relatives.show(catalog, edit page)
     }
 
     if chosen is some(link) { app.follow(link) }
@@ -47,6 +49,7 @@ fn trail_line(trail: [Visit]) {
     :list(_) => visit.catalog.name
     :subgroup(page) => visit.catalog.subgroup_name(page.position)
     :cosets(_) => "cosets"
+    :relatives(_) => "relatives"
   })
 
   ui.with_size(height: :fixed(1), (columns, _) => {

@@ -160,7 +160,13 @@ test "a last step that's too long by itself keeps its end" {
 }
 
 test "going back restores the filter, the focus and the selection" {
-  keys = each("{s4}o8\r{down}", "{s4}o8\r\r{down}", "{s4}o8\r\r\t{down}")
+  keys = each(
+    "{s4}o8\r{down}",
+    "{s4}o8\r\r{down}",
+    "{s4}o8\r\r\t{down}",
+    "{s4}o2\r\rr{down}",
+    "{s4}o2\r\rr{end}\t{down}",
+  )
   before = frame_after(keys)
   expect frame_after("{keys}\r").text() != before.text()
   after = frame_after("{keys}\r{each(escape, "\x7f")}")
@@ -231,6 +237,10 @@ test "the help opens over a page, and Esc closes only the help" {
   expect screen_after("{s4}\r?{escape}") == screen_after("{s4}\r")
 }
 
+test "the help explains r, and opens over the relatives too" {
+  expect screen_after("{s4}\rr?").contains("│ r In a subgroup, open its relatives")
+}
+
 test "the help scrolls to its end on a short terminal" {
   keys = each(down.repeat(30), end, "\x1b[6~".repeat(5))  // The last is Page Down.
   expect not screen_after("{s4}?", size: (80, 10)).contains("isn't recognized")
@@ -280,6 +290,7 @@ table Move   | keys: Str {
   lower      | down
   open       | "\r"
   cosets     | "c"
+  relatives  | "r"
   quotient   | "/"
   help       | "?"
   regenerate | "g"
@@ -300,7 +311,7 @@ test "however a page is left, Esc comes back to the same panel and row" (
       session.send_keys(escape)
       expect place(edit app, edit session) == before
     } else if after.0 > before.0 {
-      expect ["maximal", "left", "subgroups"].any(first => after.1 == first)
+      expect ["maximal", "left", "roles", "subgroups"].any(first => after.1 == first)
       left_from.push(before)
     }
   }

@@ -6,6 +6,10 @@ const entries: List<(Text, Text)> = [
   ("n a c m s", "In the list, require a property. Press again to exclude it."),
   ("o, x", "In the list, filter by order, or clear the filters."),
   ("c, /", "In a subgroup, open its cosets, or its quotient."),
+  (
+    "r",
+    "In a subgroup, open its relatives, such as its center, and the smallest subgroups above it.",
+  ),
   ("b", "In the conjugates, show the selected one's g in full."),
   ("(1 2)(2 3)", "Applied from right to left, giving (1 2 3). e moves nothing."),
   ("order", "A subgroup's size, or an element's least power that is e."),

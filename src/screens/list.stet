@@ -20,13 +20,14 @@ pub fn show(catalog: Catalog, edit page: ListPage) -> Link? {
         ui.text("No subgroup matches. Press x to clear the filters.")
       }
 
-      columns = Field.all.map(field => field.column(catalog, shown))
+      fields: List<Field> = [:id, :order, :kind, :properties, :generators]
+      columns = fields.map(field => field.column(catalog, shown))
       page.selected = ui.table_list(
         "subgroups",
         columns,
         shown.size,
         page.selected,
-        (row, column) => { Field.all[column].show(catalog, shown[row]) },
+        (row, column) => fields[column].show(catalog, shown[row]),
       )
     },
   )

@@ -35,13 +35,16 @@ pub fn show(catalog: Catalog, edit page: SubgroupPage) -> Link? {
   }
 
   if ui.is_pressed(:char('c'), help: "cosets") { link = :cosets(page.position) }
+
+  // At 80 columns, the extra space makes the hints wrap before "q quit", and not inside it.
+  if ui.is_pressed(:char('r'), help: "relatives ") { link = :relatives(page.position) }
   if is_quotient_pressed(catalog, page.position) { link = :quotient(page.position) }
   if page.shows_relabeling { relabeling_dialog(catalog, edit page) }
   link
 }
 
 fn summary(catalog: Catalog, position: Size) {
-  index = catalog.lattice.group.order / catalog.facts[position].order
+  index = catalog.index(position)
   name = catalog.subgroup_name(position)
   ui.text("{headline(catalog, name, position)}, index {index} in {catalog.name}", style: bold)
   labels = property_labels(catalog, position)

@@ -40,6 +40,7 @@ pub fn reading_dialog(name: Str, title: Str, children: fn()) {
 pub table Field | title: Str {
   id            | "Name"
   order         | "Order"
+  index         | "Index"
   kind          | "Type"
   properties    | "Properties"
   generators    | "Generators"
@@ -55,13 +56,14 @@ pub fn Field.column(self, catalog: Catalog, rows: [Size]) -> ui.TableColumn {
 
 pub fn Field.show(self, catalog: Catalog, position: Size) {
   style = if self is :id { bold } else { tui.Style {} }
-  ui.label(@cell(catalog, position), style, if self is :order { :right } else { :left })
+  ui.label(@cell(catalog, position), style, if self is :order | :index { :right } else { :left })
 }
 
 fn Field.cell(self, catalog: Catalog, position: Size) -> Text {
   match self {
     :id => catalog.subgroup_name(position)
     :order => "{catalog.facts[position].order}"
+    :index => "{catalog.index(position)}"
     :kind => catalog.facts[position].familiar_name else ""
     :properties => property_labels(catalog, position)
     :generators => catalog.generator_names(position).join(", ")

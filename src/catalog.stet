@@ -6,7 +6,7 @@ import ./lattice { Lattice }
 import ./notation
 import ./permutation { Permutation }
 import ./properties { Property, deserves, element_orders, properties_of }
-import ./quotient { quotient }
+import ./quotient { quotient, sources }
 import ./structure { familiar_name }
 import ./subset { Subset }
 
@@ -20,6 +20,8 @@ pub type Catalog {
   pub readonly element_names: List<Text>,
   // In a quotient, the names of the members of each element, which is a coset.
   pub readonly element_members: List<List<Text>>? = none,
+  // In a quotient, where each subgroup comes from, such as "H2/H13".
+  pub readonly subgroup_sources: List<Text>? = none,
   // How many quotients were taken to get here.
   depth: Size = 0,
   // These are in the same order as the lattice's subgroups.
@@ -87,12 +89,14 @@ pub fn Catalog.quotient(self, position: Size) -> Catalog? {
   lattice = Lattice(made.group)
   facts = facts_of(lattice)
   divisor = @subgroup_name(position)
+  from = sources(@lattice, made.cosets, lattice)
   Catalog {
     name: if @depth == 0 { "{@name}/{divisor}" } else { "({@name})/{divisor}" },
     origin: "made of the cosets of {divisor} in {@name}",
     lattice,
     element_names: made.cosets.map(coset => @coset_name(position, :left, coset)),
     element_members: made.cosets.map(coset => @names_of(coset.members.list())),
+    subgroup_sources: from.map(source => "{@subgroup_name(source)}/{divisor}"),
     depth: @depth + 1,
     facts,
   }

@@ -2,6 +2,7 @@
 import ./conjugacy { conjugate, is_conjugate_by, is_normal, is_own_only_conjugate }
 import ./cosets { Coset, cosets_of, is_coset, is_partition, shift, stays_in_coset }
 import ./group { Element, Group, regroup }
+import ./lattice { Lattice }
 import ./span { is_subgroup }
 import ./subset { Subset }
 
@@ -140,4 +141,15 @@ proof fn insert_member(
     // (g h) k is g (k m), and so it's (g k) m.
     regroup(group, g, k, m)
   }
+}
+
+// For each subgroup of a quotient, the position of the parent's that its cosets' members make up.
+pub fn sources(parent: Lattice, cosets: [Coset], inner: Lattice) -> List<Size> {
+  // Searching the parent for each of thousands of subgroups would be slow.
+  positions = Map.of(parent.positions(), at => (parent.subgroups[at].members, at))
+  inner.subgroups.map(subgroup => {
+    var members = Subset.empty()
+    for coset in subgroup.members.list() { members.add_all(cosets[coset].members) }
+    positions.get(members) else panic("the members of a subgroup's cosets form a subgroup")
+  })
 }

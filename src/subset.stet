@@ -19,6 +19,10 @@ pub fn Subset.has(self, element: Element) -> Bool { @flags[element] }
 
 pub fn Subset.add(edit self, element: Element) { @flags[element] = true }
 
+pub fn Subset.add_all(edit self, other: Subset) {
+  for element in 0..max_order { @flags[element] = @has(element) or other.has(element) }
+}
+
 pub fn Subset.count(self) -> Size { @flags.count(flag => flag) }
 
 // The members, in ascending order.

@@ -12,6 +12,8 @@ type Expected {
   names: Map<Images, Text>,
   // In a quotient, the names of each coset's members.
   members: Map<Images, Text> = Map(),
+  // In a quotient, where each subgroup comes from, such as "H2/H13".
+  sources: Map<List<Images>, Text> = Map(),
   // How many quotients were taken to get here.
   depth: Size = 0,
 }
@@ -53,7 +55,8 @@ fn Expected.cosets(self, coset_of: fn(Images) -> List<Images>) -> List<Coset> {
 }
 
 // Multiplying by a coset rearranges the cosets, so a quotient is a group of permutations too.
-fn Expected.quotient(self, divisor: Str, normal: [Images]) -> Expected {
+fn Expected.quotient(self, list: [Listed], divided: Listed) -> Expected {
+  (divisor, normal) = (divided.row["Name"], divided.set)
   cosets = @cosets(g => model.left_coset(g, normal))
   var inner = Expected {
     name: if @depth == 0 { "G/{divisor}" } else { "({@name})/{divisor}" },
@@ -67,6 +70,12 @@ fn Expected.quotient(self, divisor: Str, normal: [Images]) -> Expected {
     element = model.action_on(sets, coset.first)
     inner.names[element] = @names[coset.first] + divisor
     inner.members[element] = @write(coset.set)
+  }
+
+  // The program starts from the quotient's subgroups, so this starts from the parent's.
+  for listed in list.filter(outer => normal.all(element => outer.set.has(element))) {
+    image = Set.of(listed.set.map(element => model.action_on(sets, element))).keys().sorted()
+    inner.sources[image] = "{listed.row["Name"]}/{divisor}"
   }
 
   inner
@@ -160,7 +169,8 @@ fn check_conjugates(panel: Panel, group: Expected, list: [Listed], opened: Liste
 }
 
 fn check_relatives(screen: Screen, group: Expected, list: [Listed], opened: Listed) {
-  expect screen.lines[1] == headline(opened.row["Name"], opened)
+  source = if group.depth > 0 { " = {group.sources[opened.set]}" } else { "" }
+  expect screen.lines[1] == headline(opened.row["Name"] + source, opened)
 
   rows = screen.panel("Relatives").rows()
   expected = model.relatives(group.names.keys(), opened.set)
@@ -231,7 +241,7 @@ fn tour(
         expect student.read_whole() == page
       } else if group.depth < last_depth {
         student.press("/")
-        tour(edit student, group.quotient(listed.row["Name"], listed.set), last_depth, choose)
+        tour(edit student, group.quotient(list, listed), last_depth, choose)
         student.press(escape)
       }
 

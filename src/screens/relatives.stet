@@ -6,7 +6,7 @@ import ../relatives { Role }
 import ./widgets { Field, bold, headline, keep_focus }
 
 pub fn show(catalog: Catalog, edit page: RelativesPage) -> Link? {
-  ui.text(headline(catalog, catalog.subgroup_name(page.position), page.position), style: bold)
+  summary(catalog, page.position)
   keep_focus(edit page.pane, RelativesPane.all, pane => pane.name)
 
   var link: Link? = none
@@ -22,6 +22,12 @@ pub fn show(catalog: Catalog, edit page: RelativesPage) -> Link? {
   }
 
   link
+}
+
+// Such as "J2 = H2/H13 ≅ C3, order 3".
+fn summary(catalog: Catalog, position: Size) {
+  source = if catalog.subgroup_sources is some(sources) { " = {sources[position]}" } else { "" }
+  ui.text(headline(catalog, catalog.subgroup_name(position) + source, position), style: bold)
 }
 
 // That's a row for each role, the header and the border.

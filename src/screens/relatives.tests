@@ -88,6 +88,25 @@ test "the normalizer of S5's (1 2 3 4 5) is F20, and only a D5 is above it" {
   expect reader.read().panels()[1].texts()[1].starts_with("H32 10 D5 yes ")
 }
 
+test "in D4 over its center, the relatives are the quotient's, and J2 comes from H2" {
+  var reader = after("(1 2 3 4), (1 3)", "\rr")
+  expect reader.names() == "H1 H8 H8 H8 H1 H1"
+
+  reader.press("{down}{down}\r/{open(2)}r")
+  expect reader.trail() == "G › H1 › relatives › H8 › G/H8 › J2 › relatives"
+  expect reader.names() == "J1 J1 J2 J5 J2 J2" and reader.above() == ["J1 yes"]
+  expect reader.shows("J2 = H2/H8 ")
+}
+
+test "in a quotient of a quotient, a subgroup's source goes back one step" {
+  var reader = after(s4, "{open(13)}/{open(3)}r")
+  expect reader.names() == "J3 J3 J3 J6 J6 J1" and reader.above() == ["J1 no"]
+  expect reader.shows("J3 = H3/H13 ")
+
+  reader.press("{escape}{escape}{open(2)}/{open(2)}r")
+  expect reader.names() == "L1 L1 L2 L2 L2 L2" and reader.shows("L2 = J2/J2 ")
+}
+
 test "the trivial group is all of its own relatives, and Enter opens it" {
   var reader = after("e", "\rr")
   expect reader.names() == "H1 H1 H1 H1 H1 H1" and reader.shows("Nothing is above")

@@ -33,7 +33,7 @@ There are none.
 - An element's later lines start two columns further in than its first. A coset's long name breaks in the same way, and its later lines start six columns in, past all the lines of its members.
 - A subgroup is the first of its own conjugates. Beside each conjugate is an element g that gives it as gHg⁻¹.
 - From 80 columns up, the largest proper subgroups always show their names, orders and types in full. A long g is cut short to leave room for those, and `b` shows all of it.
-- Every row and element can be brought into view on a terminal of at least 40 by 12, or 80 by 10, unless a long chain of quotients fills it with the group's name. Where an opened subgroup's elements and lists would have fewer than ten rows between them, only the part that has the focus is shown.
+- Every row and element can be brought into view on a terminal of at least 40 by 12, or 80 by 10, unless a long chain of quotients fills it with the group's name. Where an opened subgroup's elements and lists would have fewer than ten rows between them, only the part that has the focus is shown. If its summary would leave the lists no row, it's cut short until the elements have the focus.
 - A subgroup H has six relatives, always in this order, where G is the whole group. One subgroup may fill several roles, and it may be H itself.
   - The normalizer is every g in G for which gHg⁻¹ is H.
   - The centralizer is every g in G that commutes with all of H.
@@ -44,7 +44,7 @@ There are none.
 - The page of relatives opens on the normalizer, and explains the selected role while that list has the focus. Enter opens any row's subgroup, even H itself.
 - The smallest subgroups above H come in the order of the list of all subgroups. For the whole group, the page says that nothing is above it.
 - Inside a quotient, the page of relatives says where H comes from, as in `J2 = H2/H13`: the members of J2's cosets make up H2, and H13 was divided out. That goes back just one quotient, and can't be opened.
-- At 80 by 24, all six relatives are in view together, and only generators are cut short. On the small terminals above, a row's role, name and yes or no are never cut short.
+- At 80 by 24, all six relatives are in view together, and only generators are cut short. On the small terminals above, a row's role, name and yes or no are never cut short. Where the two lists and the explanation would have fewer than 15 rows between them, only the list that has the focus is shown.
 - A coset is named after its member that moves the fewest points, with ties going to the lowest cycles.
 - Filters apply to the list of all subgroups. An opened subgroup's lists and those on its page of relatives are never filtered, and a quotient starts with no filter.
 - A trail that doesn't fit starts with `… › `, and shows as many of its last steps as fit whole. If even the last one doesn't fit that way, it shows `…` and as much of that step's end as fits.

@@ -2,7 +2,7 @@
 // the full, unfiltered screens, which tour.tests compares with the model.
 import random
 import ./samples { Recipe, Sample, polygon }
-import ./student { Row, Screen, Student, down, end, escape, home, unspaced }
+import ./student { Row, Screen, Student, down, end, escape, home, unspaced, up }
 
 // A row may end early in an ellipsis, but not before its name, order and type.
 fn check_row(shown: Str, whole: Row) {
@@ -121,6 +121,75 @@ test "from 40 by 12 or 80 by 10 up, every row and element can be brought into vi
     expect cramped.scroll_through(side.title) == side.unspaced()
     cramped.press("\t")
   }
+}
+
+// Each row comes into view as it's selected, and shows at least its first cells in full.
+fn check_first_cells(edit cramped: Student, rows: [Row], count: Size) {
+  for row in rows {
+    expect cramped.selected_row().starts_with(text_of(row, row.keys()[..count]))
+    cramped.press(down)
+  }
+}
+
+// Presses keys that open a subgroup, and steps through its lists and its page of relatives.
+fn check_relatives(typed: Str, keys: Str, size: (Int, Int)) {
+  var cramped = Student(typed, size), roomy = Student(typed)
+  cramped.press(keys)
+  roomy.press(keys)
+  for list in roomy.read_whole().panels()[1..] {
+    check_selections(edit cramped, list.rows())
+    cramped.press("\t")
+  }
+
+  cramped.press("r")
+  roomy.press("r")
+  page = roomy.read_whole().panels()
+  if size == (80, 24) {
+    expect cramped.read().panels()[0].rows().map(row => row.values()[..5].join(" "))
+      == page[0].rows().map(row => row.values()[..5].join(" "))
+  }
+
+  check_first_cells(edit cramped, page[0].rows(), 2)  // the role and the name
+  cramped.press("\t")
+  check_first_cells(edit cramped, page[1].rows(), 4)  // as far as the yes or no
+}
+
+type Quotients = Int where 0 <= it <= 3
+
+test "so can each relative's role and name, and each yes or no, in quotients too" (
+  recipe: Recipe,
+  quotients: Quotients,
+  columns: Columns,
+  rows: Rows,
+  seed: u32,
+) {
+  set_time_limit(120s)
+  var rng = random.new(seed), keys = ""
+
+  // The last normal subgroups are the smallest, so they leave the most to show.
+  for _ in 0..quotients { keys += "n{end}{up.repeat(rng.below(2))}\r/" }
+  keys += "{end}{up.repeat(rng.below(30))}\r"
+  check_relatives(
+    recipe.typed(),
+    keys,
+    each((40, 12), (80, 10), (80, 24), supported(columns, rows)),
+  )
+}
+
+test "so they can beside the longest type" {
+  set_time_limit(120s)
+  six_swaps = "(1 2), (3 4), (5 6), (7 8), (9 10), (11 12)"
+  check_relatives(six_swaps, "{down}\r", each((40, 12), (80, 10), (80, 24)))
+}
+
+test "so they can at each height where the lists go from taking turns to sharing" {
+  check_relatives(polygon(6), "{end}\r", (each(40, 80), each(12..=21)))
+}
+
+test "so can the lists of a subgroup whose summary and hints take the most rows" {
+  // That's a Sylow 2-subgroup of S3, after this many quotients by the trivial subgroup.
+  keys = "{end}\r/".repeat(each(0..=14)) + "{down}{down}\r"
+  check_relatives("(1 2), (1 2 3)", keys, each((40, 12), (80, 10)))
 }
 
 type Copies = Int where 1 <= it <= 40

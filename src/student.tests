@@ -4,6 +4,7 @@ import extra/tui
 import ./app { App }
 import ./view
 
+pub const up = "\x1b[A"
 pub const down = "\x1b[B"
 pub const end = "\x1b[F"
 pub const home = "\x1b[H"
@@ -32,6 +33,11 @@ fn Student.look(edit self) -> tui.Frame {
 }
 
 pub fn Student.read(edit self) -> Screen { Screen(@look().text()) }
+
+// The row that's selected, with one space between its words.
+pub fn Student.selected_row(edit self) -> Text {
+  ui.highlighted_text(@look()).words().list().join(" ")
+}
 
 // The first word of the row that's selected, which is a subgroup's name or its role.
 pub fn Student.selection(edit self) -> Text { ui.highlighted_text(@look()).cut(' ').0 }

@@ -439,6 +439,12 @@ test "there the elements take the lists' place for as long as they have the focu
   }
 }
 
+test "a summary that gives way to the lists is whole while the elements have the focus" {
+  keys = "(1 2), (1 2 3)\r" + "{end}\r/".repeat(12) + "{down}{down}\r\t"
+  expect screen_after(keys, size: (40, 12)).contains("Sylow (not …\n╭")
+  expect screen_after("{keys}\t", size: (40, 12)).contains("so it has no quotient)\n╭")
+}
+
 test "b shows a relabeling that's too long for its row" {
   keys = pasted(polygon(24)) + down.repeat(28) + "\r\t" + down.repeat(4)
   expect not screen_after(keys).contains("23 24)")

@@ -5,17 +5,37 @@ import ../catalog { Catalog }
 import ../relatives { Role }
 import ./widgets { Field, bold, headline, keep_focus }
 
+// That's a row for each role, the header and the border.
+const roles_height = Role.all.size + 3
+
+// This leaves two rows for the explanation, and four for a list with one subgroup in view. With
+// fewer, the lists take turns.
+const least_rows_to_share = roles_height + 6
+
 pub fn show(catalog: Catalog, edit page: RelativesPage) -> Link? {
   summary(catalog, page.position)
   keep_focus(edit page.pane, RelativesPane.all, pane => pane.name)
 
   var link: Link? = none
-  ui.column(height: :fixed(roles_height), () => {
-    if roles_panel(catalog, edit page) { link = :subgroup(page.relatives[page.selected_role]) }
-  })
+  ui.with_size((_, rows) => {
+    // A list that's waiting its turn is drawn with no height, so that it can still take the focus.
+    (upper, lower): (ui.Length, ui.Length) = match page.pane {
+      _ if rows >= least_rows_to_share => (:fixed(roles_height), :fill)
+      :roles => (:fill, :fixed(0))
+      :above => (:fixed(0), :fill)
+    }
 
-  ui.text(explanation(catalog, page))
-  if above_panel(catalog, edit page) { link = :subgroup(page.above[page.selected_above].position) }
+    ui.column(height: upper, () => {
+      if roles_panel(catalog, edit page) { link = :subgroup(page.relatives[page.selected_role]) }
+    })
+
+    ui.text(explanation(catalog, page))
+    ui.column(height: lower, () => {
+      if above_panel(catalog, edit page) {
+        link = :subgroup(page.above[page.selected_above].position)
+      }
+    })
+  })
 
   if ui.is_pressed(:tab, help: "next") {
     ui.focus(RelativesPane.all[(Int(page.pane) + 1) % RelativesPane.all.size].name)
@@ -29,9 +49,6 @@ fn summary(catalog: Catalog, position: Size) {
   source = if catalog.subgroup_sources is some(sources) { " = {sources[position]}" } else { "" }
   ui.text(headline(catalog, catalog.subgroup_name(position) + source, position), style: bold)
 }
-
-// That's a row for each role, the header and the border.
-const roles_height = Role.all.size + 3
 
 // Returns true when the student opens the selected relative.
 fn roles_panel(catalog: Catalog, edit page: RelativesPage) -> Bool {

@@ -24,7 +24,9 @@ fn Student.names(edit self, panel: Size = 0) -> Text {
 
 // The names of the subgroups above, each with its yes or no.
 fn Student.above(edit self) -> List<Text> {
-  @read().panels()[1].rows().map(row => "{row["Name"]} {row.values()[3]}")
+  panel = @read().panels().first_where(shown => shown.title.ends_with("above"))
+    else panic("the list isn't shown")
+  panel.rows().map(row => "{row["Name"]} {row.values()[3]}")
 }
 
 test "r shows the relatives of S4's (1 2 3), and the two subgroups above it" {
@@ -86,6 +88,26 @@ test "the normalizer of S5's (1 2 3 4 5) is F20, and only a D5 is above it" {
   expect reader.names() == "H11 H80 H80 H156 H156 H2" and reader.above() == ["H32 yes"]
   expect reader.read().panels()[0].texts()[1].starts_with("Normalizer H11 20 6 F20 ")
   expect reader.read().panels()[1].texts()[1].starts_with("H32 10 D5 yes ")
+}
+
+test "at 40 by 12, the last of the 41 subgroups above S5's trivial one can be read and opened" {
+  var reader = after(s5, open(156) + "r\t", size: (40, 12))
+  expect reader.shows("╭ 41 smallest subgroups above ") and reader.selection() == "H80"
+
+  reader.press(end)
+  expect reader.selection() == "H155" and reader.above().last() == "H155 yes"
+
+  page = reader.read()
+  reader.press("\r")
+  expect reader.shows("H155 ≅ C2, order 2")
+
+  reader.press(escape)
+  expect reader.selection() == "H155" and reader.read() == page
+}
+
+test "on the smallest terminals too, the page says that nothing is above the whole group" {
+  var reader = after(s4, "\rr\t", size: each((40, 12), (80, 10)))
+  expect reader.shows("Nothing is above the whole group.")
 }
 
 test "in D4 over its center, the relatives are the quotient's, and J2 comes from H2" {

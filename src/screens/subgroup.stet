@@ -13,10 +13,37 @@ const least_maximal_width = 32
 // With fewer rows than this, the elements and the lists take turns, so that each has some to show.
 const least_rows_to_share = 10
 
+// That's the border, the header and one subgroup.
+const least_list_rows = 4
+
 pub fn show(catalog: Catalog, edit page: SubgroupPage) -> Link? {
-  summary(catalog, page.position)
   keep_focus(edit page.pane, Pane.all, pane => pane.name)
 
+  var link: Link? = none
+  ui.with_size((_, rows) => {
+    // The lists have the most hints, so a very long summary gives way while they have the focus.
+    spare = max(rows - least_list_rows, 0)
+    ui.column(height: if page.pane is :elements { :fit } else { :at_most(spare) }, () => {
+      summary(catalog, page.position)
+    })
+
+    link = panels(catalog, edit page)
+  })
+
+  if ui.is_pressed(:tab, help: "next") {
+    ui.focus(Pane.all[(Int(page.pane) + 1) % Pane.all.size].name)
+  }
+
+  if ui.is_pressed(:char('c'), help: "cosets") { link = :cosets(page.position) }
+
+  // At 80 columns, the extra space makes the hints wrap before "q quit", and not inside it.
+  if ui.is_pressed(:char('r'), help: "relatives ") { link = :relatives(page.position) }
+  if is_quotient_pressed(catalog, page.position) { link = :quotient(page.position) }
+  if page.shows_relabeling { relabeling_dialog(catalog, edit page) }
+  link
+}
+
+fn panels(catalog: Catalog, edit page: SubgroupPage) -> Link? {
   var link: Link? = none
   ui.with_size((columns, rows) => {
     // A part that's waiting its turn is drawn with no height, so that it can still take the focus.
@@ -30,16 +57,6 @@ pub fn show(catalog: Catalog, edit page: SubgroupPage) -> Link? {
     })
   })
 
-  if ui.is_pressed(:tab, help: "next") {
-    ui.focus(Pane.all[(Int(page.pane) + 1) % Pane.all.size].name)
-  }
-
-  if ui.is_pressed(:char('c'), help: "cosets") { link = :cosets(page.position) }
-
-  // At 80 columns, the extra space makes the hints wrap before "q quit", and not inside it.
-  if ui.is_pressed(:char('r'), help: "relatives ") { link = :relatives(page.position) }
-  if is_quotient_pressed(catalog, page.position) { link = :quotient(page.position) }
-  if page.shows_relabeling { relabeling_dialog(catalog, edit page) }
   link
 }
 

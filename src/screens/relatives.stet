@@ -105,8 +105,15 @@ fn above_panel(catalog: Catalog, edit page: RelativesPage) -> Bool {
 }
 
 fn explanation(catalog: Catalog, page: RelativesPage) -> Text {
-  if page.pane is :above { return "" }
   name = catalog.subgroup_name(page.position)
+  if page.pane is :above {
+    return if page.above.is_empty() {
+      ""
+    } else {
+      "Each row below says whether {name} is normal in that subgroup."
+    }
+  }
+
   match Role.all[page.selected_role] {
     :normalizer => "The normalizer is every g in the whole group for which g{name}g⁻¹ is {name}."
     :centralizer =>

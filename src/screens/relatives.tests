@@ -153,7 +153,7 @@ test "the selected role is explained while its list has the focus" {
   var reader = after(s4, open(17) + "r" + down.repeat(row))
   expect reader.shows(sentence)
   reader.press("\t")
-  expect not reader.shows("The ")
+  expect not reader.shows("The ") and reader.shows("says whether H17 is normal in that subgroup")
 }
 
 test "r does nothing on the list, the cosets or the relatives, or in a dialog" {

@@ -41,7 +41,7 @@ There are none.
   - The commutator is generated by every aba⁻¹b⁻¹, for a and b in H.
   - The core is the largest subgroup of H that's normal in G.
   - The normal closure is the smallest subgroup that contains H and is normal in G.
-- The page of relatives opens on the normalizer, and explains the selected role while that list has the focus. Enter opens any row's subgroup, even H itself.
+- The page of relatives opens on the normalizer, and explains the selected role while that list has the focus, or else the yes or no. Enter opens any row's subgroup, even H itself.
 - The smallest subgroups above H come in the order of the list of all subgroups. For the whole group, the page says that nothing is above it.
 - Inside a quotient, the page of relatives says where H comes from, as in `J2 = H2/H13`: the members of J2's cosets make up H2, and H13 was divided out. That goes back just one quotient, and can't be opened.
 - At 80 by 24, all six relatives are in view together, and only generators are cut short. On the small terminals above, a row's role, name and yes or no are never cut short. Where the two lists and the explanation would have fewer than 15 rows between them, only the list that has the focus is shown.

@@ -1,11 +1,11 @@
 # Small Group Explorer
 
-A full-screen terminal program for exploring a small finite group. Give it a few permutations, and it generates their group, of up to 120 elements, and lists every subgroup. You can filter those, descend through them, and open their conjugates, cosets and quotients.
+A full-screen terminal program for exploring a small finite group. Give it a few permutations, and it generates their group, of up to 120 elements, and lists every subgroup. You can filter those, descend through them or climb back up, and open their conjugates, relatives, cosets and quotients.
 
     stet build
     tmp/main
 
-Type permutations as cycles, with commas between them, or press Down to pick an example. It looks best on a terminal of at least 80 by 24. On a short one, Tab swaps a subgroup's lists for its elements. The mouse is on, so most terminals need Shift held down to select and copy text.
+Type permutations as cycles, with commas between them, or press Down to pick an example. It looks best on a terminal of at least 80 by 24. On a short one, Tab swaps a subgroup's lists for its elements, and its relatives for the subgroups above it. The mouse is on, so most terminals need Shift held down to select and copy text.
 
 You can also paste permutations one to a line, and the field shows a comma between them. Cycles side by side on one line are still multiplied. That has two limits:
 - A permutation that was wrapped between two cycles is read as two, unless you delete the comma.
@@ -28,8 +28,16 @@ You can also paste permutations one to a line, and the field shows a comma betwe
 | `x` | In the list, clear the filters |
 | `b` | In a subgroup's conjugates, show the selected one's "By" element in full |
 | `c` | In a subgroup, show its left and right cosets |
+| `r` | In a subgroup, show its relatives and the smallest subgroups above it |
 | `/` | In a normal subgroup or its cosets, open the quotient |
 | `g`, `?`, `q` | Choose another group, get help, or quit |
+
+## Relatives, and the way up
+In an opened subgroup H, `r` shows two lists. Tab changes lists, and Enter opens the selected subgroup.
+- **Relatives** has H's normalizer, centralizer, center, commutator, core and normal closure, and explains the one that's selected. For a derived series, open the commutator and press `r` again.
+- **The smallest subgroups above** are those that have H among their largest proper subgroups. Each row says whether H is normal in that subgroup. Everywhere else, "normal" still means normal in the whole group.
+
+Inside a quotient, all of this is worked out in the quotient. The page also says where H comes from: `J2 = H2/H13` means that the members of J2's cosets make up H2, and that H13 was divided out.
 
 ## What's proved
 The proofs start from the permutations, once they've been read.
@@ -44,6 +52,8 @@ These hold for every group and quotient that the program builds.
 - A filter keeps exactly the subgroups that have the size and properties that it asks for.
 - The page that's made for a subgroup holds all of its largest proper subgroups and conjugates, once each, and no others. Each conjugate's "By" element gives that conjugate.
 - The page that's made for its cosets holds each element in exactly one left coset and one right coset.
+- The page that's made for its relatives holds its normalizer, centralizer, center and commutator, exactly as they're defined. Its core is a normal subgroup inside it, and no such subgroup has more elements. Its normal closure is a normal subgroup that contains it, and no such subgroup has fewer.
+- That page also holds each subgroup that has it among its largest proper subgroups, once each and in the list's order, and no others. Each is marked yes just when it's inside the normalizer.
 - Each of those pages, and each quotient, is made from the group that the student is in, and the pages that led there are kept.
 - A quotient's elements are the cosets, and its table agrees with multiplying any of their members.
 
@@ -56,9 +66,9 @@ These are only tested:
 - **Reading and writing cycles,** on examples and against a separate plain model.
 - **Refusals.** On small terminals, the reason stays in view however long the cycle or the number is. The search for a cycle's first repeated point is proved, but not the message that names it.
 - **Pasted lines.** Random permutations, pasted one to a line with every kind of line break, give the same screen as typing them with commas.
-- **What the screens say.** Tests read the list, the subgroups' pages and the cosets off the screen, and compare them with the model. That includes the names of elements and cosets, types such as D4, and that no subgroup could have fewer generators. They visit every subgroup of 14 sample groups, among them Q8, three other dicyclic groups, SL(2,3), SL(2,5) and S5. For the samples of up to 24 elements, they also visit every quotient, and every quotient of those. They visit a few such pages of random groups, made from swaps of six points or from a sample's elements.
+- **What the screens say.** Tests read the list, the subgroups' pages, their relatives and the cosets off the screen, and compare them with the model. That includes the names of elements and cosets, types such as D4, which subgroup one in a quotient comes from, and that no subgroup could have fewer generators. They visit every subgroup of 14 sample groups, among them Q8, three other dicyclic groups, SL(2,3), SL(2,5) and S5. For the samples of up to 24 elements, they also visit every quotient, and every quotient of those. They visit a few such pages of random groups, made from swaps of six points or from a sample's elements.
 - **That an opened subgroup's lists can be read at 80 by 24,** and that each row opens the subgroup that it names, mainly on the symmetries of polygons with up to 60 corners.
-- **That small terminals hide nothing.** From 40 by 12 or 80 by 10 up, tests bring each row, element and coset of random groups into view, and read in full what a subgroup's rows cut short. They don't go into quotients.
+- **That small terminals hide nothing.** From 40 by 12 or 80 by 10 up, tests bring each row, element and coset of random groups into view, and read in full what a subgroup's rows cut short. In quotients, they only read a subgroup's lists and its page of relatives. On that page, each role, name and yes or no has to be whole, and at 80 by 24 so do all six relatives, apart from their generators.
 - **Where long elements break.** On those terminals, tests follow each element and coset's name through its lines, in quotients too, for polygons whose points have up to 19 digits. Nothing may be lost or out of order, or split where it needn't be.
 - **The trail at the top,** on random walks and at random widths.
 - **The keys,** including that the filter is the one that the student's keys asked for, and that going back returns to the same panel and row.

@@ -54,12 +54,7 @@ pub fn is_normalized_by(group: Group, set: Subset, g: Element) -> Bool {
   claim result == is_conjugate_by(group, set, g, set)
 
   image = conjugate_set(group, set, g)
-  proof conjugate_is_unique(group, set, g, image, set)
   image == set
-}
-
-proof fn conjugate_is_unique(group: Group, set: Subset, g: Element, a: Subset, b: Subset) {
-  claim if is_conjugate_by(group, set, g, a) and is_conjugate_by(group, set, g, b) { a == b }
 }
 
 // A subgroup's position, and the simplest element that relabels the original into it.

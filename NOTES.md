@@ -15,6 +15,8 @@ There are none.
 9. Wrapping never drops, repeats or reorders any part of an element, and I can bring all of it into view on the small terminals that are named below.
 10. Each relative is exactly the subgroup that its definition gives, in the group that I'm in.
 11. K is listed above H just when H is one of K's largest proper subgroups, and its row says yes just when H's normalizer contains K.
+12. With only the filter on elements on, the last row is exactly the subgroup that my permutations generate, in the group that I'm in.
+13. Text that's refused or cancelled changes neither my filter nor my group.
 
 ## Other rules
 - A group may have up to 120 elements. A larger one is refused, and never cut short.
@@ -47,6 +49,10 @@ There are none.
 - At 80 by 24, all six relatives are in view together, and only generators are cut short. On the small terminals above, a row's role, name and yes or no are never cut short. Where the two lists and the explanation would have fewer than 15 rows between them, only the list that has the focus is shown.
 - A coset is named after its member that moves the fewest points, with ties going to the lowest cycles.
 - Filters apply to the list of all subgroups. An opened subgroup's lists and those on its page of relatives are never filtered, and a quotient starts with no filter.
+- The filter on elements reads its permutations, typed or pasted, as a new group's are read, and refuses them for the same reasons. Text that can be read is refused if a permutation isn't in the group, as in "Not in this group: (1 2).", which names the first such one. Only a whole permutation has to be in the group, and not each of its cycles.
+- Inside a quotient, however deep, a permutation in that filter stands for the coset that it falls in. So any permutation of the first group is accepted there, and a coset's name, such as (1 2)H13, isn't.
+- That filter's field opens on the text that's in force, as it was typed, with the cursor at its end. Enter selects the first row, and turns the filter off if the field is blank. Esc leaves the filter and the row as they were.
+- The line of filters shows those permutations in the order given, repeats included, each written in the usual way, as in `[contains (1 2), (3 4)]`. It shows permutations in a quotient too. If that doesn't fit on one row with the other filters, it takes a row of its own, and is cut short only if it's too long for that.
 - A trail that doesn't fit starts with `… › `, and shows as many of its last steps as fit whole. If even the last one doesn't fit that way, it shows `…` and as much of that step's end as fits.
 - Going back returns to the panel and the row that the student left, with her filter. A panel of elements starts from its top again.
 - The trivial subgroup isn't labeled Sylow.

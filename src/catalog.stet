@@ -1,5 +1,5 @@
 // A group that's ready to explore, with names for its elements and facts about each subgroup.
-import ./cosets { Coset, Side }
+import ./cosets { Coset, Side, position_of_coset }
 import ./generate { generate }
 import ./group { Element, Group, Order }
 import ./lattice { Lattice }
@@ -22,6 +22,10 @@ pub type Catalog {
   pub readonly element_members: List<List<Text>>? = none,
   // In a quotient, where each subgroup comes from, such as "H2/H13".
   pub readonly subgroup_sources: List<Text>? = none,
+  // All the permutations of the student's own group, which its quotients share.
+  permutations: Frozen<List<Permutation>>,
+  // The element that each of those stands for here.
+  stands_for: List<Element>,
   // How many quotients were taken to get here.
   depth: Size = 0,
   // These are in the same order as the lattice's subgroups.
@@ -64,6 +68,8 @@ pub fn Catalog.new(generators: [Permutation]) -> Catalog {
     origin: "generated by " + generators.map(generator => notation.write(generator)).join(", "),
     lattice,
     element_names: made.permutations.map(permutation => notation.write(permutation)),
+    stands_for: List.filled_by(made.permutations.size, at => Element(at)),
+    permutations: Frozen.of(take made.permutations),
     facts,
   }
 }
@@ -97,6 +103,8 @@ pub fn Catalog.quotient(self, position: Size) -> Catalog? {
     element_names: made.cosets.map(coset => @coset_name(position, :left, coset)),
     element_members: made.cosets.map(coset => @names_of(coset.members.list())),
     subgroup_sources: from.map(source => "{@subgroup_name(source)}/{divisor}"),
+    permutations: @permutations,
+    stands_for: @stands_for.map(element => position_of_coset(made.cosets, element)),
     depth: @depth + 1,
     facts,
   }
@@ -111,6 +119,12 @@ fn facts_of(lattice: Lattice) -> List<Facts> {
     name = familiar_name(orders, properties.has(:abelian))
     Facts { order: orders.size, properties, familiar_name: name }
   })
+}
+
+// The element that a permutation stands for, which in a quotient is the coset that it falls in.
+// Returns none if it isn't in the student's own group.
+pub fn Catalog.element_for(self, permutation: Permutation) -> Element? {
+  @stands_for[try @permutations.value.find(permutation)]
 }
 
 // A quotient uses the next letter, so that its subgroups aren't mistaken for its parent's.

@@ -84,6 +84,11 @@ pub fn cosets_of(group: Group, subgroup: Subset, side: Side) -> List<Coset> {
   cosets
 }
 
+// Panics unless one of the cosets has the element.
+pub fn position_of_coset(cosets: [Coset], element: Element) -> Element {
+  cosets.find_where(coset => coset.members.has(element)) else panic("the cosets cover the group")
+}
+
 fn coset_of(group: Group, subgroup: Subset, side: Side, representative: Element) -> Coset {
   require representative < group.order
   claim is_coset(group, subgroup, side, result) and result.representative == representative

@@ -1,6 +1,8 @@
 // The group that a normal subgroup's cosets form.
 import ./conjugacy { conjugate, is_conjugate_by, is_normal, is_own_only_conjugate }
-import ./cosets { Coset, cosets_of, is_coset, is_partition, shift, stays_in_coset }
+import ./cosets {
+  Coset, cosets_of, is_coset, is_partition, position_of_coset, shift, stays_in_coset,
+}
 import ./group { Element, Group, regroup }
 import ./lattice { Lattice }
 import ./span { is_subgroup }
@@ -68,9 +70,7 @@ fn coset_product(group: Group, _subgroup: Subset, cosets: [Coset], a: Coset, b: 
   proved require is_coset(group, _subgroup, :left, a), is_coset(group, _subgroup, :left, b)
   claim result < cosets.size and holds_products(group, cosets[result], a, b)
 
-  product = group.product(a.representative, b.representative)
-  at = cosets.find_where(coset => coset.members.has(product))
-    else panic("the cosets cover the group")
+  at = position_of_coset(cosets, group.product(a.representative, b.representative))
   proof any_representatives_will_do(group, _subgroup, cosets[at], a, b)
   at
 }

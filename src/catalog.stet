@@ -65,7 +65,7 @@ pub fn Catalog.new(generators: [Permutation]) -> Catalog {
   facts = facts_of(lattice)
   Catalog {
     name: "G",
-    origin: "generated by " + generators.map(generator => notation.write(generator)).join(", "),
+    origin: "generated by " + notation.write_all(generators),
     lattice,
     element_names: made.permutations.map(permutation => notation.write(permutation)),
     stands_for: List.filled_by(made.permutations.size, at => Element(at)),

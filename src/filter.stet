@@ -1,7 +1,9 @@
-// Narrows the list of subgroups by size and properties.
+// Narrows the list of subgroups by size, properties and elements.
 import ./catalog { Catalog, Facts }
-import ./group { Group }
+import ./group { Element, Group }
+import ./notation
 import ./properties { Property, deserves }
+import ./span { has_all }
 import ./subset { Subset }
 
 // Both ends are included. With no `most`, there's no upper limit.
@@ -27,9 +29,38 @@ pub fn Orders.describe(self) -> Text {
   }
 }
 
+// What a subgroup has to contain.
+pub data Contents {
+  typed: Text = "",
+  // The same permutations, each written in the usual way.
+  written: Text = "",
+  // The elements that they stand for, without repeats.
+  elements: List<Element> = [],
+}
+
+pub data NotInGroup { written: Text }
+
+// Reads permutations as a new group's are read. A blank asks for none.
+pub fn Contents.read(text: Str, catalog: Catalog) -> Contents {
+  if text.is_blank() { return Contents {} }
+  permutations = notation.read_all(text)
+  var elements = List<Element>()
+  for permutation in permutations {
+    element = catalog.element_for(permutation)
+      else fail NotInGroup { written: notation.write(permutation) }
+    elements.push_unique(element)
+  }
+
+  Contents { typed: text, written: notation.write_all(permutations), elements }
+}
+
 // `wanted` says whether a subgroup must have a property or lack it. Those it leaves out don't
 // matter.
-pub data Filter { orders: Orders = Orders {}, wanted: Map<Property, Bool> = Map() }
+pub data Filter {
+  orders: Orders = Orders {},
+  wanted: Map<Property, Bool> = Map(),
+  contents: Contents = Contents {},
+}
 
 // Goes from ignoring the property to requiring it, then to excluding it, and back.
 pub fn Filter.cycle(edit self, property: Property) {
@@ -43,7 +74,7 @@ pub fn Filter.cycle(edit self, property: Property) {
 // The positions of the subgroups that pass.
 pub fn Filter.matching(self, catalog: Catalog) -> List<Size> {
   claim every at in 0..catalog.facts.size {
-    result.has(at) == is_asked_for(self, catalog.facts[at])
+    result.has(at) == is_asked_for(self, catalog.facts[at], catalog.lattice.subgroups[at].members)
   }
 
   // The same goes by the subgroups' own elements, whatever is listed about them.
@@ -58,27 +89,31 @@ pub fn Filter.matching(self, catalog: Catalog) -> List<Size> {
     every at in 0..catalog.lattice.subgroups.size { result.has(at) }
   }
 
-  catalog.lattice.positions().filter(at => @accepts(catalog.facts[at]))
+  catalog.lattice.positions()
+    .filter(at => @accepts(catalog.facts[at], catalog.lattice.subgroups[at].members))
 }
 
-spec fn is_asked_for(filter: Filter, facts: Facts) -> Bool {
+spec fn is_asked_for(filter: Filter, facts: Facts, members: Subset) -> Bool {
   facts.order >= filter.orders.least
     and (if filter.orders.most is some(most) { facts.order <= most })
+    and has_all(members, filter.contents.elements)
     and every property, is_wanted in filter.wanted { facts.properties.has(property) == is_wanted }
 }
 
 spec fn suits(filter: Filter, group: Group, members: Subset) -> Bool {
   members.count() >= filter.orders.least
     and (if filter.orders.most is some(most) { members.count() <= most })
+    and has_all(members, filter.contents.elements)
     and every property, is_wanted in filter.wanted {
       deserves(group, members, property) == is_wanted
     }
 }
 
-fn Filter.accepts(self, facts: Facts) -> Bool {
-  claim result == is_asked_for(self, facts)
+fn Filter.accepts(self, facts: Facts, members: Subset) -> Bool {
+  claim result == is_asked_for(self, facts, members)
 
   if facts.order < @orders.least { return false }
   if @orders.most is some(most) and facts.order > most { return false }
+  if not @contents.elements.all(element => members.has(element)) { return false }
   @wanted.all((property, is_wanted) => facts.properties.has(property) == is_wanted)
 }

@@ -41,6 +41,10 @@ pub fn write(permutation: Permutation) -> Text {
   cycles.map(cycle => "(" + cycle.map(point => "{point}").join(" ") + ")").join("")
 }
 
+pub fn write_all(permutations: [Permutation]) -> Text {
+  permutations.map(permutation => write(permutation)).join(", ")
+}
+
 // Pasted text, as it would be typed. Line breaks between two permutations become a comma, and any
 // others become blanks.
 pub fn on_one_line(pasted: Str) -> Text {

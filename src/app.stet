@@ -3,7 +3,7 @@ import extra/tui { Editor }
 import ./catalog { Catalog }
 import ./conjugacy { Conjugate, are_the_conjugates, conjugates }
 import ./cosets { Coset, Side, are_the_cosets, cosets_of }
-import ./filter { Filter, Orders }
+import ./filter { Contents, Filter, NotInGroup, Orders }
 import ./combinations { TooLarge }
 import ./group { max_order }
 import ./lattice { are_the_maximal }
@@ -17,9 +17,14 @@ pub data ListPage {
   selected: Size = 0,
   // It's there while the student is typing a filter on size.
   orders_draft: OrdersDraft? = none,
+  // It's there while she's typing the permutations that a subgroup has to contain.
+  contents_draft: ContentsDraft? = none,
 }
 
 pub data OrdersDraft { text: Text = "", was_refused: Bool = false }
+
+// `problem` is why the last text was refused.
+pub data ContentsDraft { typed: Editor, problem: Text? = none }
 
 pub fn ListPage.cycle_filter(edit self, property: Property) {
   @filter.cycle(property)
@@ -35,6 +40,28 @@ pub fn ListPage.submit_orders(edit self) {
     none => draft.was_refused = true
   }
 }
+
+// Opens the field on the text that's in force.
+pub fn ListPage.ask_for_contents(edit self) {
+  @contents_draft = ContentsDraft { typed: Editor.with_text(@filter.contents.typed, []) }
+}
+
+// Filters by the permutations that are typed, or says why it can't.
+pub fn ListPage.submit_contents(edit self, catalog: Catalog) {
+  edit draft = @contents_draft else panic("no permutations are being typed")
+  contents = Contents.read(draft.typed.text(), catalog) catch e {
+    draft.problem = match e {
+      Mistake(mistake) => mistake.message()
+      NotInGroup(outsider) => "Not in this group: {outsider.written}."
+    }
+
+    return
+  }
+
+  self = ListPage { filter: Filter { ..@filter, contents } }
+}
+
+pub fn ListPage.cancel_contents(edit self) { @contents_draft = none }
 
 // Tab goes through these in order.
 pub type Pane = maximal | conjugates | elements

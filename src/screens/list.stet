@@ -3,9 +3,10 @@ import extra/term_ui as ui
 import extra/tui
 import ../app { Link, ListPage, OrdersDraft }
 import ../catalog { Catalog }
-import ../filter { Filter }
+import ../filter { Contents, Filter }
 import ../lattice { whole_group }
 import ../properties { Property }
+import ./input
 import ./widgets { Field, bold, headline }
 
 pub fn show(catalog: Catalog, edit page: ListPage) -> Link? {
@@ -35,6 +36,7 @@ pub fn show(catalog: Catalog, edit page: ListPage) -> Link? {
   is_opened = not shown.is_empty() and ui.is_pressed(:enter, help: "open")
   if page.filter != Filter {} and ui.is_pressed(:char('x'), help: "clear") { page.clear_filter() }
   orders_dialog(edit page)
+  contents_dialog(catalog, edit page)
   if is_opened { :subgroup(shown[page.selected]) } else { none }
 }
 
@@ -57,7 +59,34 @@ fn filter_bar(edit page: ListPage) {
     if ui.is_pressed(:char(key_for(property))) { page.cycle_filter(property) }
   }
 
-  ui.styled_text(runs)
+  if ui.is_pressed(:char('e')) { page.ask_for_contents() }
+  if page.filter.contents == Contents {} {
+    ui.styled_text(runs + filter_label('e', "contains", is_on: false))
+  } else {
+    end_with_contents(runs, page.filter.contents.written)
+  }
+}
+
+// Wrapping would break the permutations at the spaces inside their cycles. So unless they fit
+// beside the other filters, they get a row of their own. All of this is ASCII, so a byte is a
+// column.
+fn end_with_contents(others: List<tui.Run>, written: Str) {
+  ui.with_size(height: :fit, (columns, _) => {
+    room = columns - "e [contains ]".size
+    shown = if written.size <= room {
+      "{written}"
+    } else {
+      "{written.first_bytes(max(room - 1, 0))}…"
+    }
+
+    last = filter_label('e', "contains {shown}", is_on: true)
+    if others.sum(run => run.text.size) + written.size <= room {
+      ui.styled_text(others + last)
+    } else {
+      ui.styled_text(others)
+      ui.styled_text(last)
+    }
+  })
 }
 
 // The brackets show that a filter is on even where there's no color.
@@ -83,5 +112,18 @@ fn orders_dialog(edit page: ListPage) {
 
     if is_entered { page.submit_orders() }
     if ui.is_pressed(:escape, help: "cancel") { page.orders_draft = none }
+  })
+}
+
+fn contents_dialog(catalog: Catalog, edit page: ListPage) {
+  if page.contents_draft is none { return }
+  ui.dialog("contents", "Contains which permutations?", width: :fixed(78), () => {
+    edit draft = page.contents_draft else return
+    ui.text("Type cycles, with commas between permutations, or nothing for any.")
+    if catalog.element_members is not none { ui.text("Each stands for its coset.") }
+    is_entered = input.show("contents", edit draft.typed, placeholder: "")
+    if draft.problem is some(problem) { ui.text(problem, style: ui.theme().error) }
+    if is_entered { page.submit_contents(catalog) }
+    if ui.is_pressed(:escape, help: "cancel") { page.cancel_contents() }
   })
 }

@@ -115,6 +115,11 @@ pub fn maximal(all: [List<Images>], outer: [Images]) -> List<List<Images>> {
   })
 }
 
+// The subgroups that have all of the elements, in the order of `all`.
+pub fn containing(all: [List<Images>], elements: [Images]) -> List<List<Images>> {
+  all.filter(set => elements.all(element => set.has(element)))
+}
+
 // The subgroups that have `inner` among their largest proper subgroups, in the order of `all`.
 pub fn above(all: [List<Images>], inner: [Images]) -> List<List<Images>> {
   larger = all.filter(outer => is_inside(inner, outer))

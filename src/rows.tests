@@ -1,6 +1,7 @@
 // What the lists' rows show when room is short or a filter is on, and where they lead. These go by
 // the full, unfiltered screens, which tour.tests compares with the model.
 import random
+import ./model { Images }
 import ./samples { Recipe, Sample, polygon }
 import ./student { Row, Screen, Student, down, end, escape, home, unspaced, up }
 
@@ -250,13 +251,21 @@ table Label | key: Str | word: Str {
   sylow     | "s"      | "Sylow"
 }
 
-type Step = label(Label) | orders(Bound?, Bound?) | clear
+// Point 5 is outside S4, and a cycle that repeats a point can't be read.
+type NearbyPoint = Int where 1 <= it <= 5
+type Cycle = List<NearbyPoint> where it.size <= 3
+type Cycles = List<Cycle> where it.size <= 2
+
+fn typed_as(cycle: Cycle) -> Text { "(" + cycle.map(point => "{point}").join(" ") + ")" }
+
+type Step = label(Label) | orders(Bound?, Bound?) | contents(Cycles, is_entered: Bool) | clear
 type Steps = List<Step> where it.size <= 8
 
 test "whichever filter keys are pressed, the rows that match are shown and can be opened" (
   steps: Steps,
 ) {
   var reader = Student(Sample.s4.typed), presses = List<Label>(), least = 1, most = 24
+  var contents = List<Images>()
   all = reader.read_whole().panels()[0].rows()
   for step in steps {
     match step {
@@ -272,13 +281,27 @@ test "whichever filter keys are pressed, the rows that match are shown and can b
           (least, most) = (from else 1, to else 24)
         }
       }
+      :contents(cycles, is_entered) => {
+        before = (reader.read(), reader.selection())
+        reader.press("e\x15" + cycles.map(cycle => typed_as(cycle)).join(", "))  // That's Ctrl-U.
+        if is_entered { reader.press("\r") }
+        if is_entered and cycles.all(cycle => is_in_s4(cycle)) {
+          contents = cycles.map(cycle => model.read(typed_as(cycle)))
+        } else {
+          reader.press(escape)
+          expect (reader.read(), reader.selection()) == before
+        }
+      }
       :clear => {
         reader.press("x")
-        (presses, least, most) = ([], 1, 24)
+        (presses, least, most, contents) = ([], 1, 24, [])
       }
     }
 
-    expected = all.filter(row => least <= order_in(row) <= most and has_wanted_labels(row, presses))
+    expected = all.filter(row => {
+      least <= order_in(row) <= most and has_wanted_labels(row, presses) and has_all(row, contents)
+    })
+
     expect reader.read_whole().panels()[0].rows() == expected
 
     last = expected.last() else continue
@@ -286,6 +309,15 @@ test "whichever filter keys are pressed, the rows that match are shown and can b
     expect is_page_of(reader.read(), last["Name"])
     reader.press(escape)
   }
+}
+
+fn is_in_s4(cycle: Cycle) -> Bool {
+  Set.of(cycle).size == cycle.size and (cycle.size == 1 or not cycle.has(5))
+}
+
+fn has_all(row: Row, permutations: [Images]) -> Bool {
+  members = model.words_in(model.read_all(row["Generators"]))
+  permutations.all(permutation => members.has(permutation))
 }
 
 fn order_in(row: Row) -> Int { row["Order"].to_int() else panic("an order isn't a number") }

@@ -2,7 +2,7 @@
 import random
 import ./model { Images }
 import ./samples { Recipe, Sample }
-import ./student { Panel, Row, Screen, Student, down, escape }
+import ./student { Panel, Row, Screen, Student, down, escape, pasted }
 
 // A group as the model has it.
 type Expected {
@@ -10,6 +10,8 @@ type Expected {
   origin: Text,
   // Each element's name, from the simplest up.
   names: Map<Images, Text>,
+  // The element that each of the first group's permutations stands for.
+  stands_for: Map<Images, Images>,
   // In a quotient, the names of each coset's members.
   members: Map<Images, Text> = Map(),
   // In a quotient, where each subgroup comes from, such as "H2/H13".
@@ -25,6 +27,7 @@ fn Expected.new(typed: Str) -> Expected {
     name: "G",
     origin: "generated by " + generators.map(generator => model.write(generator)).join(", "),
     names: Map.of(elements, element => (element, model.write(element))),
+    stands_for: Map.of(elements, element => (element, element)),
   }
 }
 
@@ -62,6 +65,7 @@ fn Expected.quotient(self, list: [Listed], divided: Listed) -> Expected {
     name: if @depth == 0 { "G/{divisor}" } else { "({@name})/{divisor}" },
     origin: "made of the cosets of {divisor} in {@name}",
     names: Map(),
+    stands_for: Map(),
     depth: @depth + 1,
   }
 
@@ -70,6 +74,10 @@ fn Expected.quotient(self, list: [Listed], divided: Listed) -> Expected {
     element = model.action_on(sets, coset.first)
     inner.names[element] = @names[coset.first] + divisor
     inner.members[element] = @write(coset.set)
+  }
+
+  for permutation, element in @stands_for {
+    inner.stands_for[permutation] = model.action_on(sets, element)
   }
 
   // The program starts from the quotient's subgroups, so this starts from the parent's.
@@ -92,14 +100,17 @@ fn headline(name: Str, subgroup: Listed) -> Text {
   "{name}{likeness}, order {subgroup.set.size}"
 }
 
+fn listed_in(screen: Screen, group: Expected) -> List<Listed> {
+  screen.panels()[0].rows().map(row => Listed { row, set: group.produced_by(row["Generators"]) })
+}
+
 fn check_list(screen: Screen, group: Expected) -> List<Listed> {
   elements = group.names.keys()
   all = model.subgroups(elements)
-  panel = screen.panels()[0]
-  list = panel.rows().map(row => Listed { row, set: group.produced_by(row["Generators"]) })
+  list = listed_in(screen, group)
   expect list.map(listed => listed.set).sorted() == all
   expect list.map(listed => -listed.set.size).is_sorted()
-  expect panel.title == all.size.with_noun("subgroup", "subgroups")
+  expect screen.panels()[0].title == all.size.with_noun("subgroup", "subgroups")
   expect screen.lines[1] == "{headline(group.name, list[0])}, {group.origin}"
   for at, listed in list {
     expect listed.row["Name"] == ["H", "J", "L", "M", "N"][group.depth % 5] + "{at + 1}"
@@ -287,4 +298,40 @@ test "so does a chain of quotients that's long enough for the letters to start a
   // a swap's, and the trivial one
   (of_a_swap, trivial) = (2, 5)
   tour(edit student, Expected("(1 2), (1 2 3)"), last_depth: 6, _ => [of_a_swap, trivial])
+}
+
+// Asks for these permutations, and then clears the filter.
+fn check_contents(edit student: Student, group: Expected, list: [Listed], asked: [Images]) {
+  typed = asked.map(permutation => model.write(permutation)).join(", ")
+  elements = asked.map(permutation => group.stands_for[permutation])
+  student.press("e" + pasted(typed))
+  screen = student.read_whole()
+  expect screen.lines.any(line => line.ends_with("e [contains {typed}]"))
+
+  shown = screen.panels()[0].rows().map(row => subgroup_in(row, ["Generators"], list))
+  expect shown == model.containing(list.map(listed => listed.set), elements)
+  expect shown.last() == model.words_in(elements)
+  student.press("x")
+}
+
+test "in any group and its quotients, the last row that contains some permutations is what they generate" (
+  recipe: Recipe,
+  seed: u32,
+) {
+  set_time_limit(120s)
+  var student = Student(recipe.typed()), group = Expected(recipe.typed()), rng = random.new(seed)
+  permutations = group.names.keys()
+  for _ in 0..3 {
+    list = listed_in(student.read_whole(), group)
+    for count in 1..=3 {
+      asked = List.filled_by(count, _ => permutations[rng.below(permutations.size)])
+      check_contents(edit student, group, list, asked)
+    }
+
+    // The last normal subgroups are the smallest, so they leave the most to filter.
+    normal = all_of(list).filter(at => list[at].is_normal()).last_items(3)
+    at = normal[rng.below(normal.size)]
+    student.press(down.repeat(at) + "\r/")
+    group = group.quotient(list, list[at])
+  }
 }

@@ -270,7 +270,8 @@ test "any walk on any terminal stays on pages that fit their subgroups" (
     var events = session.active_events().filter(event => event != :key(:char('q'), :plain))
 
     // A session doesn't list the keys that our own field takes.
-    if app.is_choosing_group {
+    if app.is_choosing_group
+        or (visit.page is :list(list_page) and list_page.contents_draft is not none) {
       events += [:key(:char('e'), :plain), :key(:backspace, :plain)]
     }
 

@@ -1,14 +1,23 @@
 // However much was typed, a refusal's reason is on the screen.
-import ./student { Student, unspaced }
+import ./samples { cycle }
+import ./student { Student, pasted, unspaced }
 
 type Columns = Int where 40 <= it <= 100
 type Length = Int where 0 <= it <= 600
 type FewPoints = Int where 1 <= it <= 6
 
+// Where permutations are asked for, and the keys that lead there from the first group's list.
+table Field       | keys: Str | title: Str {
+  new_group       | "g\x15"   | "Small Group Explorer"
+  filter          | "e"       | "Contains"
+  quotient_filter | "\r/e"    | "Contains"
+}
+
 // What she can read after pasting this into the lowest terminal of its width, without the spaces.
-fn refusal(typed: Str, columns: Columns) -> Text {
-  var student = Student(typed, (columns, if columns < 80 { 12 } else { 10 }))
-  student.read().panel("Small Group Explorer").unspaced()
+fn refusal(field: Field, typed: Str, columns: Columns) -> Text {
+  var student = Student("(1 2)", (columns, if columns < 80 { 12 } else { 10 }))
+  student.press(field.keys + pasted(typed))
+  student.read().panel(field.title).unspaced()
 }
 
 test "the first point that's met a second time is named" (
@@ -24,7 +33,7 @@ test "the first point that's met a second time is named" (
 
   typed = "(1 2), (" + points.map(point => "{point}").join(" ") + ")"
   reason = "Point {repeated} is repeated in the cycle ({points[0]}"
-  expect refusal(typed, columns).contains(unspaced(reason))
+  expect refusal(each(Field.all), typed, columns).contains(unspaced(reason))
 }
 
 test "a number of any length leaves room for what's wrong with it" (
@@ -39,5 +48,13 @@ test "a number of any length leaves room for what's wrong with it" (
     ("(1{"2".repeat(length + 2)})", "Point 2 is repeated"),
   )
 
-  expect refusal(typed, columns).contains(unspaced(reason))
+  expect refusal(each(Field.all), typed, columns).contains(unspaced(reason))
+}
+
+test "so does a permutation of any length that isn't in the group" (
+  length: Length,
+  columns: Columns,
+) {
+  field = each(Field.filter, Field.quotient_filter)
+  expect refusal(field, cycle(length + 3), columns).contains(unspaced("Not in this group: (1 2 3"))
 }

@@ -329,3 +329,31 @@ fn has_wanted_labels(row: Row, presses: [Label]) -> Bool {
     else => not row["Properties"].contains(label.word)
   })
 }
+
+test "every row can be brought into view while the filters take the most room" {
+  // In a quotient, the hints offer a way back too.
+  keys = "{end}\r/nnaaccmmsso10-{Int.max_value()}\r" + each("", "e{"(1 2)(3 4), ".repeat(9)}e\r")
+  var cramped = Student(Sample.s5.typed, each((40, 12), (80, 10))), roomy = Student(Sample.s5.typed)
+  cramped.press(keys)
+  roomy.press(keys)
+  rows = roomy.read_whole().panels()[0].rows()
+  expect rows.size > 1
+  check_selections(edit cramped, rows)
+}
+
+type Repeats = Int where 0 <= it <= 15
+
+test "the filter's permutations stay on one row, and are cut short only if they'd overflow it" (
+  repeats: Repeats,
+  columns: Columns,
+  rows: Rows,
+) {
+  typed = "(1 2), ".repeat(repeats) + "e"
+  var reader = Student("(1 2)", supported(columns, rows))
+  reader.press("e{typed}\r")
+  whole = "e [contains {typed}]"
+  expected = if whole.size <= columns { whole } else { "{whole[..columns - 2]}…]" }
+  lines = reader.read().lines
+  at = lines.find_where(line => line.ends_with(expected)) else panic("they aren't shown")
+  expect lines[at + 1].starts_with("╭")
+}

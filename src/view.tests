@@ -241,6 +241,12 @@ test "the help explains r, and opens over the relatives too" {
   expect screen_after("{s4}\rr?").contains("│ r In a subgroup, open its relatives")
 }
 
+test "the help explains e, and fits at 80 by 24" {
+  screen = screen_after("{s4}?")
+  expect screen.contains("│ e In the list, keep the subgroups that contain")
+  expect screen.contains("isn't recognized")
+}
+
 test "the help scrolls to its end on a short terminal" {
   keys = each(down.repeat(30), end, "\x1b[6~".repeat(5))  // The last is Page Down.
   expect not screen_after("{s4}?", size: (80, 10)).contains("isn't recognized")

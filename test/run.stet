@@ -36,17 +36,23 @@ fn main() {
   wait_for(terminal, edit screen, "156 subgroups")
   terminal.add("o1\r\r/".bytes)
   wait_for(terminal, edit screen, "G/H156 ≅ S5")
+  terminal.add("e(12345), (25)(34)\r".bytes)
+  wait_for(terminal, edit screen, "4 of 156 subgroups")
   terminal.add("\rr".bytes)
   wait_for(terminal, edit screen, "J1 = H1/H156")
 
   // Ctrl-U clears the old permutations.
   terminal.add("g\x15(1 2), (3 4), (5 6), (7 8), (9 10), (11 12)\r".bytes)
   wait_for(terminal, edit screen, "2,825 subgroups")
+
+  // A long paste, which asks for the same swap many times.
+  terminal.add("e\x1b[200~{"(1 2)\r".repeat(10_000)}\x1b[201~\r".bytes)
+  wait_for(terminal, edit screen, "374 of 2,825 subgroups")
   terminal.add("\r".bytes)
   wait_for(terminal, edit screen, "63 largest proper subgroups")
 
   // The trivial subgroup has all the others above it.
-  terminal.add("\x7fo1\r\rr".bytes)
+  terminal.add("\x7fxo1\r\rr".bytes)
   wait_for(terminal, edit screen, "63 smallest subgroups above")
   terminal.add("\x7f/o1\r\rr".bytes)
   wait_for(terminal, edit screen, "J2825 = H2825/H2825")

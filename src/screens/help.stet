@@ -5,6 +5,10 @@ import ./widgets { bold, reading_dialog }
 const entries: List<(Text, Text)> = [
   ("n a c m s", "In the list, require a property. Press again to exclude it."),
   ("o, x", "In the list, filter by order, or clear the filters."),
+  (
+    "e",
+    "In the list, keep the subgroups that contain some permutations. With no other filter, the last is the one that they generate. In a quotient, each stands for its coset.",
+  ),
   ("c, /", "In a subgroup, open its cosets, or its quotient."),
   (
     "r",

@@ -23,7 +23,7 @@ pub type Catalog {
   // In a quotient, where each subgroup comes from, such as "H2/H13".
   pub readonly subgroup_sources: List<Text>? = none,
   // All the permutations of the student's own group, which its quotients share.
-  permutations: Frozen<List<Permutation>>,
+  permutations: List<Frozen<Permutation>>,
   // The element that each of those stands for here.
   stands_for: List<Element>,
   // How many quotients were taken to get here.
@@ -69,9 +69,16 @@ pub fn Catalog.new(generators: [Permutation]) -> Catalog {
     lattice,
     element_names: made.permutations.map(permutation => notation.write(permutation)),
     stands_for: List.filled_by(made.permutations.size, at => Element(at)),
-    permutations: Frozen.of(take made.permutations),
+    permutations: frozen_each(take made.permutations),
     facts,
   }
+}
+
+// Freezing the whole list at once would take twice its memory, which can be tens of megabytes.
+fn frozen_each(take permutations: List<Permutation>) -> List<Frozen<Permutation>> {
+  var frozen = List<Frozen<Permutation>>()
+  for permutation in take permutations { frozen.push(Frozen.of(permutation)) }
+  frozen
 }
 
 // The quotient by the subgroup at `position`, or none if that isn't normal.
@@ -124,7 +131,7 @@ fn facts_of(lattice: Lattice) -> List<Facts> {
 // The element that a permutation stands for, which in a quotient is the coset that it falls in.
 // Returns none if it isn't in the student's own group.
 pub fn Catalog.element_for(self, permutation: Permutation) -> Element? {
-  @stands_for[try @permutations.value.find(permutation)]
+  @stands_for[try @permutations.find_where(known => known.value == permutation)]
 }
 
 // A quotient uses the next letter, so that its subgroups aren't mistaken for its parent's.

@@ -43,11 +43,24 @@ pub fn ListPage.submit_orders(edit self) {
 
 // Opens the field on the text that's in force.
 pub fn ListPage.ask_for_contents(edit self) {
+  claim keeps_list(old self, self)
+
   @contents_draft = ContentsDraft { typed: Editor.with_text(@filter.contents.typed, []) }
 }
 
 // Filters by the permutations that are typed, or says why it can't.
 pub fn ListPage.submit_contents(edit self, catalog: Catalog) {
+  claim if old @contents_draft is some(before) {
+    if Contents.read(before.typed.text(), catalog) returns contents {
+      @filter == Filter { ..old @filter, contents } and @selected == 0 and @contents_draft is none
+    } else {
+      keeps_list(old self, self)
+        and @contents_draft is some(after)
+        and after.typed.text() == before.typed.text()
+        and after.problem is not none
+    }
+  }
+
   edit draft = @contents_draft else panic("no permutations are being typed")
   contents = Contents.read(draft.typed.text(), catalog) catch e {
     draft.problem = match e {
@@ -61,7 +74,15 @@ pub fn ListPage.submit_contents(edit self, catalog: Catalog) {
   self = ListPage { filter: Filter { ..@filter, contents } }
 }
 
-pub fn ListPage.cancel_contents(edit self) { @contents_draft = none }
+pub fn ListPage.cancel_contents(edit self) {
+  claim keeps_list(old self, self)
+
+  @contents_draft = none
+}
+
+spec fn keeps_list(before: ListPage, after: ListPage) -> Bool {
+  identical(after.filter, before.filter) and after.selected == before.selected
+}
 
 // Tab goes through these in order.
 pub type Pane = maximal | conjugates | elements

@@ -32,6 +32,8 @@ pub type Catalog {
   pub readonly facts: List<Facts>,
 }
   claim has_true_facts(@lattice, @facts)
+  claim @stands_for.size == @permutations.size
+  claim every element in @stands_for { element < @lattice.group.order }
 
 spec fn has_true_facts(lattice: Lattice, facts: [Facts]) -> Bool {
   facts.size == lattice.subgroups.size and every at in 0..facts.size {
@@ -60,6 +62,13 @@ pub fn Catalog.new(generators: [Permutation]) -> Catalog {
     fails
   }
 
+  // Each of the group's permutations stands for itself, and no other stands for anything.
+  claim if succeeds and generate(generators) returns made {
+    every permutation: Permutation {
+      result.element_for(permutation) == made.permutations.find(permutation)
+    }
+  }
+
   made = generate(generators)
   lattice = Lattice(made.group)
   facts = facts_of(lattice)
@@ -76,6 +85,9 @@ pub fn Catalog.new(generators: [Permutation]) -> Catalog {
 
 // Freezing the whole list at once would take twice its memory, which can be tens of megabytes.
 fn frozen_each(take permutations: List<Permutation>) -> List<Frozen<Permutation>> {
+  claim result.size == (old permutations).size
+  claim every at in 0..result.size { identical(result[at].value, (old permutations)[at]) }
+
   var frozen = List<Frozen<Permutation>>()
   for permutation in take permutations { frozen.push(Frozen.of(permutation)) }
   frozen
@@ -95,6 +107,19 @@ pub fn Catalog.quotient(self, position: Size) -> Catalog? {
       and every at, coset in made.cosets {
         inner.element_names[at] == @coset_name(position, :left, coset)
           and members[at] == @names_of(coset.members.list())
+      }
+  }
+
+  // The same permutations are accepted there, each for the coset of what it stands for here.
+  claim if result is some(inner) {
+    quotient(@lattice.group, @lattice.subgroups[position].members) is some(made)
+      and every permutation: Permutation {
+        match @element_for(permutation) {
+          none => inner.element_for(permutation) is none
+          some(element) => inner.element_for(permutation) is some(coset)
+            and coset < made.cosets.size
+            and made.cosets[coset].members.has(element)
+        }
       }
   }
 
@@ -131,6 +156,8 @@ fn facts_of(lattice: Lattice) -> List<Facts> {
 // The element that a permutation stands for, which in a quotient is the coset that it falls in.
 // Returns none if it isn't in the student's own group.
 pub fn Catalog.element_for(self, permutation: Permutation) -> Element? {
+  claim if result is some(element) { element < @lattice.group.order }
+
   @stands_for[try @permutations.find_where(known => known.value == permutation)]
 }
 

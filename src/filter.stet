@@ -1,9 +1,11 @@
 // Narrows the list of subgroups by size, properties and elements.
 import ./catalog { Catalog, Facts }
 import ./group { Element, Group }
+import ./lattice { last_with_all_is_generated }
 import ./notation
 import ./properties { Property, deserves }
-import ./span { has_all }
+import ./permutation { Permutation }
+import ./span { has_all, is_generated_by }
 import ./subset { Subset }
 
 // Both ends are included. With no `most`, there's no upper limit.
@@ -42,6 +44,21 @@ pub data NotInGroup { written: Text }
 
 // Reads permutations as a new group's are read. A blank asks for none.
 pub fn Contents.read(text: Str, catalog: Catalog) -> Contents {
+  claim if text.is_blank() {
+    succeeds and result == Contents {}
+  } else if notation.read_all(text) returns permutations {
+    succeeds == every permutation in permutations { catalog.element_for(permutation) is not none }
+      and if succeeds {
+        result.typed == text and stand_for(catalog, permutations, result.elements)
+      }
+  } else {
+    fails
+  }
+
+  claim if succeeds {
+    every element in result.elements { element < catalog.lattice.group.order }
+  }
+
   if text.is_blank() { return Contents {} }
   permutations = notation.read_all(text)
   var elements = List<Element>()
@@ -52,6 +69,16 @@ pub fn Contents.read(text: Str, catalog: Catalog) -> Contents {
   }
 
   Contents { typed: text, written: notation.write_all(permutations), elements }
+}
+
+// The elements are those that the permutations stand for, and no others.
+spec fn stand_for(catalog: Catalog, permutations: [Permutation], elements: [Element]) -> Bool {
+  (every permutation in permutations {
+    catalog.element_for(permutation) is some(element) and elements.has(element)
+  })
+    and every element in elements {
+      any permutation in permutations { catalog.element_for(permutation) == element }
+    }
 }
 
 // `wanted` says whether a subgroup must have a property or lack it. Those it leaves out don't
@@ -89,8 +116,29 @@ pub fn Filter.matching(self, catalog: Catalog) -> List<Size> {
     every at in 0..catalog.lattice.subgroups.size { result.has(at) }
   }
 
-  catalog.lattice.positions()
+  // With only this filter on, the last row is the subgroup that the elements generate.
+  claim if @asks_only_for_elements_of(catalog.lattice.group) {
+    result.last() is some(last)
+      and is_generated_by(
+        catalog.lattice.group,
+        catalog.lattice.subgroups[last].members,
+        @contents.elements,
+      )
+  }
+
+  rows = catalog.lattice.positions()
     .filter(at => @accepts(catalog.facts[at], catalog.lattice.subgroups[at].members))
+  proof if @asks_only_for_elements_of(catalog.lattice.group) {
+    last_with_all_is_generated(catalog.lattice, @contents.elements, rows)
+  }
+
+  rows
+}
+
+spec fn Filter.asks_only_for_elements_of(self, group: Group) -> Bool {
+  @orders == Orders {}
+    and @wanted.is_empty()
+    and every element in @contents.elements { element < group.order }
 }
 
 spec fn is_asked_for(filter: Filter, facts: Facts, members: Subset) -> Bool {

@@ -1,7 +1,7 @@
 // A group's subgroups in a numbered list, and which ones lie just below and above each.
 import ./group { Element, Group }
 import ./search { find_subgroups }
-import ./span { is_generated_by, is_subgroup }
+import ./span { has_all, is_generated_by, is_subgroup }
 import ./subset { Subset, is_subset, proper_subset_is_smaller }
 
 pub data Subgroup { members: Subset, generators: List<Element> }
@@ -63,6 +63,32 @@ proof fn largest_is_everything(group: Group, subgroups: [Subgroup]) {
   everything = Subset.below(group.order)
   if subgroups[0].members != everything {
     proper_subset_is_smaller(subgroups[0].members, everything)
+  }
+}
+
+// Of the subgroups that have all of some elements, the last is the one that those generate.
+pub proof fn last_with_all_is_generated(lattice: Lattice, elements: [Element], listed: [Size]) {
+  require every element in elements { element < lattice.group.order }
+  require listed.is_sorted(), every at in listed { at < lattice.subgroups.size }
+  require every at, subgroup in lattice.subgroups {
+    listed.has(at) == has_all(subgroup.members, elements)
+  }
+
+  claim listed.last() is some(last)
+    and is_generated_by(lattice.group, lattice.subgroups[last].members, elements)
+
+  prove listed.has(whole_group)
+
+  last = lattice.subgroups[listed[listed.size - 1]].members
+  prove every other: Subset {
+    if is_subgroup(lattice.group, other) and has_all(other, elements) { is_subset(last, other) }
+  } by {
+    // What the two have in common is listed too. If it were smaller, it would come later.
+    common = last.intersection(other)
+    prove is_subgroup(lattice.group, common) and has_all(common, elements)
+    prove any at in listed { lattice.subgroups[at].members == common }
+    prove common.count() >= last.count()
+    if common != last { proper_subset_is_smaller(common, last) }
   }
 }
 

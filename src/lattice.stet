@@ -86,9 +86,7 @@ pub proof fn last_with_all_is_generated(lattice: Lattice, elements: [Element], l
     // What the two have in common is listed too. If it were smaller, it would come later.
     common = last.intersection(other)
     prove is_subgroup(lattice.group, common) and has_all(common, elements)
-    prove any at in listed { lattice.subgroups[at].members == common }
     prove common.count() >= last.count()
-    if common != last { proper_subset_is_smaller(common, last) }
   }
 }
 

@@ -25,12 +25,21 @@ You can also paste permutations one to a line, and the field shows a comma betwe
 | Esc or Backspace | Go back |
 | `n` `a` `c` `m` `s` | In the list, keep the normal, abelian, cyclic, maximal or Sylow subgroups. A second press keeps the others, and a third keeps both |
 | `o` | In the list, filter by order, as in `6`, `4-12`, `4-` or `-12` |
+| `e` | In the list, keep the subgroups that contain some permutations |
 | `x` | In the list, clear the filters |
 | `b` | In a subgroup's conjugates, show the selected one's "By" element in full |
 | `c` | In a subgroup, show its left and right cosets |
 | `r` | In a subgroup, show its relatives and the smallest subgroups above it |
 | `/` | In a normal subgroup or its cosets, open the quotient |
 | `g`, `?`, `q` | Choose another group, get help, or quit |
+
+## Which subgroups contain these?
+In the list, `e` asks for permutations, typed or pasted as for a new group, and keeps the subgroups that contain all of them. With no other filter on, the last row is the subgroup that they generate.
+
+In S5, ask for `(1 2 3 4 5)`, and five subgroups are left. Press `e` again, add `, (2 5)(3 4)`, and press Enter. The last row is now H32, a D5.
+- Esc leaves the filter as it was, and entering nothing turns it off.
+- A permutation that isn't in the group is refused, and the text stays in the field to be mended.
+- Inside a quotient, type permutations of the first group. Each stands for its coset, so in S4/H13 both `(1 2)` and `(3 4)` ask for (1 2)H13.
 
 ## Relatives, and the way up
 In an opened subgroup H, `r` shows two lists. Tab changes lists, and Enter opens the selected subgroup.
@@ -49,7 +58,9 @@ These hold for every group and quotient that the program builds.
 - A subgroup's generators produce exactly its elements, and its order is how many of those there are. An element's order is its least power that's the identity.
 - A subgroup is labeled normal just when it has no conjugate but itself, and just then does it have a quotient.
 - It's labeled abelian just when its elements commute, cyclic just when one element generates it, maximal just when the whole group is the only one above it, and Sylow just when its order is the highest power of a prime that divides the group's.
-- A filter keeps exactly the subgroups that have the size and properties that it asks for.
+- A filter keeps exactly the subgroups that have the size, properties and elements that it asks for. If it asks only for elements, the last that it keeps is the subgroup that they generate.
+- Permutations for that filter are accepted just when all of them are in the first group. It then asks for those and no others, or in a quotient for their cosets.
+- Opening that filter's field, cancelling it and having its text refused each leave the filter and the selected row as they were. Refused text stays in the field. None of those steps has a way to change the group.
 - The page that's made for a subgroup holds all of its largest proper subgroups and conjugates, once each, and no others. Each conjugate's "By" element gives that conjugate.
 - The page that's made for its cosets holds each element in exactly one left coset and one right coset.
 - The page that's made for its relatives holds its normalizer, centralizer, center and commutator, exactly as they're defined. Its core is a normal subgroup inside it, and no such subgroup has more elements. Its normal closure is a normal subgroup that contains it, and no such subgroup has fewer.
@@ -65,6 +76,7 @@ Each multiplication table is checked against the laws of a group when it's built
 These are only tested:
 - **Reading and writing cycles,** on examples and against a separate plain model.
 - **Refusals.** On small terminals, the reason stays in view however long the cycle or the number is. The search for a cycle's first repeated point is proved, but not the message that names it.
+- **The filter on elements, from the keys to the screen.** In random groups, their quotients and quotients of those, tests ask for random permutations, and compare the rows and the line of filters with the model. In S4, they mix it with the other filters, and with text that's refused or cancelled. Which permutation a refusal names is tested on examples.
 - **Pasted lines.** Random permutations, pasted one to a line with every kind of line break, give the same screen as typing them with commas.
 - **What the screens say.** Tests read the list, the subgroups' pages, their relatives and the cosets off the screen, and compare them with the model. That includes the names of elements and cosets, types such as D4, which subgroup one in a quotient comes from, and that no subgroup could have fewer generators. They visit every subgroup of 14 sample groups, among them Q8, three other dicyclic groups, SL(2,3), SL(2,5) and S5. For the samples of up to 24 elements, they also visit every quotient, and every quotient of those. They visit a few such pages of random groups, made from swaps of six points or from a sample's elements.
 - **That an opened subgroup's lists can be read at 80 by 24,** and that each row opens the subgroup that it names, mainly on the symmetries of polygons with up to 60 corners.

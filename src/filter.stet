@@ -3,8 +3,8 @@ import ./catalog { Catalog, Facts }
 import ./group { Element, Group }
 import ./lattice { last_with_all_is_generated }
 import ./notation
-import ./properties { Property, deserves }
 import ./permutation { Permutation }
+import ./properties { Property, deserves }
 import ./span { has_all, is_generated_by }
 import ./subset { Subset }
 

@@ -49,26 +49,28 @@ In an opened subgroup H, `r` shows two lists. Tab changes lists, and Enter opens
 Inside a quotient, all of this is worked out in the quotient. The page also says where H comes from: `J2 = H2/H13` means that the members of J2's cosets make up H2, and that H13 was divided out.
 
 ## What's proved
-The proofs start from the permutations, once they've been read.
-- The group has all the products of those permutations, once each, and nothing else. It's refused just when there are more than 120.
+The proofs cover what the program works out, from your permutations once they've been read to what each page holds. They don't rule out a panic, and they leave out two things, which are only tested:
+- **What you type.** That's reading cycles and ranges of orders, and that each key takes the right step, on the row that you selected.
+- **What's drawn.** That's the order of the list's rows, how names are written, and that a screen shows the right ones for a subgroup's generators and elements.
+
+These hold for the group that you start with.
+- The group has all the products of your permutations, once each, and nothing else. It's refused just when there are more than 120.
 - Its multiplication table agrees with applying its permutations in turn.
 
 These hold for every group and quotient that the program builds.
-- Each subgroup is listed exactly once, from the largest down, and the first is the whole group.
+- Each subgroup is listed exactly once. They're numbered from the largest down, and number 1 is the whole group.
 - A subgroup's generators produce exactly its elements, and its order is how many of those there are. An element's order is its least power that's the identity.
 - A subgroup is labeled normal just when it has no conjugate but itself, and just then does it have a quotient.
 - It's labeled abelian just when its elements commute, cyclic just when one element generates it, maximal just when the whole group is the only one above it, and Sylow just when its order is the highest power of a prime that divides the group's.
-- A filter keeps exactly the subgroups that have the size, properties and elements that it asks for. If it asks only for elements, the last that it keeps is the subgroup that they generate.
-- Permutations for that filter are accepted just when all of them are in the first group. It then asks for those and no others, or in a quotient for their cosets.
-- Opening that filter's field, cancelling it and having its text refused each leave the filter and the selected row as they were. Refused text stays in the field. None of those steps has a way to change the group.
-- The page that's made for a subgroup holds all of its largest proper subgroups and conjugates, once each, and no others. Each conjugate's "By" element gives that conjugate.
-- The page that's made for its cosets holds each element in exactly one left coset and one right coset.
-- The page that's made for its relatives holds its normalizer, centralizer, center and commutator, exactly as they're defined. Its core is a normal subgroup inside it, and no such subgroup has more elements. Its normal closure is a normal subgroup that contains it, and no such subgroup has fewer.
-- That page also holds each subgroup that has it among its largest proper subgroups, once each and in the list's order, and no others. Each is marked yes just when it's inside the normalizer.
-- Each of those pages, and each quotient, is made from the group that the student is in, and the pages that led there are kept.
+- A filter keeps exactly the subgroups that have the size, properties and elements that it asks for. With only the `e` filter on, the last one kept is the subgroup that those elements generate.
+- The `e` filter accepts permutations just when all of them are in the group that you started with. It then asks for exactly those, or in a quotient for their cosets.
+- Opening that filter's field, cancelling it or having its text refused changes neither the filter, the selected row nor the group. Refused text stays in the field.
+- A subgroup's page holds all of its largest proper subgroups and conjugates, once each, and no others. Each conjugate's "By" element gives that conjugate.
+- Its page of cosets holds each of the group's elements in exactly one left coset and one right coset.
+- Its page of relatives holds its normalizer, centralizer, center and commutator, exactly as they're defined. The core there is the largest normal subgroup inside it, and the normal closure is the smallest normal subgroup that contains it.
+- That page also holds the smallest subgroups above it, once each, in the order of their numbers, and no others. Each is marked yes just when it's inside the normalizer.
+- Each of those pages, and each quotient, is made from the group that you're in, and the pages that led there are kept.
 - A quotient's elements are the cosets, and its table agrees with multiplying any of their members.
-
-The proofs stop at what the pages hold, before any of it is drawn. They tie each element's name to its own permutation or coset, but don't say that the name is written correctly, or that a screen picks the right names to show for a subgroup's generators and elements. They're about the answers that are returned, and don't rule out a panic.
 
 ## What's only checked or tested
 Each multiplication table is checked against the laws of a group when it's built, and the proofs rely on that check.

@@ -18,3 +18,22 @@ README.md or NOTES.md allows each of these. The first three give an answer to a 
 2. **A permutation that's wrapped between its cycles is read as two.** Pasting `(1 2)(3 4)` with a line break in the middle gives C2×C2 instead of C2. In S4's filter, it gives three rows instead of nine.
 3. **On a terminal that doesn't mark pastes, only the first line is read.** The lines `(1 2)` and `(1 2 3 4)` give C2, and the rest acts as keys, which opens H1.
 4. **A quotient's filter refuses the names that the quotient shows.** Typing one such as `(1 2)H13` gets "Expected a comma before the next permutation." A student who adds that comma is no nearer, and nothing tells her to leave out the `H13`.
+
+## 2027-01-08, at 423130b
+No bug was found. This review looked where the one above didn't.
+
+### What was tried
+All of this was done in the built program, on a terminal.
+- **Types,** in 701 groups of up to 120 elements, each acting on as many points as it has elements. They were the metacyclic groups, the named ones, SL(2,5) and their direct products. A separate check of isomorphism agreed with all 313 names and all 388 blanks. Each group was pasted twice with random generators, gave the same first screen of rows, and opened in about 0.2 s at most.
+- **Whether a key acts on the row that's highlighted,** on 120 random walks with clicks, the wheel and Shift-Tab, at six sizes. Enter opened that row all 1,372 times. Going back, or leaving the help, `b` or `g`, returned to it all 3,065 times. Sending a whole walk at once gave the same last screen as sending it a key at a time, in all 106 that were compared.
+- **Quotients on small terminals,** where README.md says that only the lists and relatives are tested. One and three quotients below D12, with short and 18-digit points, a subgroup's elements and both sides' cosets read the same at 40 by 12 and 80 by 10 as on a huge terminal. At both sizes, `b` scrolled through all of a g that moves 60 points of 18 digits.
+- **The filter on order,** with 23 odd entries, such as `0-`, `+6`, `6,8`, an en dash, a 20-digit number and two pasted lines. Each was read sensibly or refused.
+- **The terminal:** Ctrl-Z and `fg` with a half-typed filter, four signals, closing the terminal, no terminal, `NO_COLOR`, three other values of `TERM`, and sizes from 0 by 0 to 1,000 by 300.
+
+### For the owner to decide
+The four gaps above are still open, and these are numbered after them.
+
+5. **Alt with a key acts as Esc and then that key, which can throw away what was typed.** Alt-B and Alt-Backspace are the usual keys for going back or deleting a word, and some terminals send Option-Left as Alt-B. This is the price of a deliberate choice, that a key which quickly follows Esc is read by itself, so it isn't counted as a bug. But neither README.md nor NOTES.md mentions it.
+   - On the first screen, type `(1 2), (1 2 3 4` and press Alt-B or Alt-Backspace. The program quits with code 0, and the text is gone.
+   - In S4/H13, press `a`, then `e`, type `(1 2), (1 3`, and press Alt-Backspace. The field closes and the quotient is left, so both the text and the filter on abelian subgroups are gone.
+6. **Gap 3 has a second form, in which the lines are multiplied.** If a terminal doesn't mark pastes and sends a line break as LF, the break is dropped. The lines `(1 2)` and `(1 2 3 4)`, and then Enter, give C3 instead of S4, with no warning. README.md says that pasting lines needs a terminal that marks pastes.

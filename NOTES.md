@@ -24,6 +24,7 @@ There are none.
 - Normal means normal in the whole group, however far the student has descended, and conjugates, cosets, quotients and the other labels refer to it too. Inside a quotient, the whole group is that quotient. The one exception is the yes or no beside a subgroup above H, which says whether H is normal in that subgroup, and changes nothing else.
 - Permutations are applied from right to left, so (1 2)(2 3) is (1 2 3). The identity is written e, and `()` is read as that too.
 - Points are numbered from 1, up to the largest 64-bit integer. Spaces or commas separate them.
+- Spare commas after a permutation are ignored, as in `(1 2),` and `(1 2), , (3 4)`. A comma before the first permutation, or a doubled one inside a cycle, is refused.
 - (123) means (1 2 3) if no cycle in the input separates its points. Otherwise it's refused as ambiguous.
 - In a paste, a line break (LF, CR or CRLF) between a `)` or `e` and a following `(` or `e` separates two permutations, if only blanks and more line breaks lie between them. The field shows one comma and one space for that whole gap. Any other line break is a blank: inside a cycle, beside a comma, or at either end of the paste.
 - A cycle that repeats a point is refused with the reason first: "Point 7 is repeated in the cycle (1 7 2 7)." It names the first point that's met a second time, reading from the left. The other refusals quote at most 30 digits of a number, and then an ellipsis, so that their reasons stay in view.

@@ -30,7 +30,9 @@ pub fn read(text: Str) -> Images {
   product
 }
 
-pub fn read_all(text: Str) -> List<Images> { text.split(',').map(part => read(part)) }
+pub fn read_all(text: Str) -> List<Images> {
+  text.split(',').filter(part => not part.is_blank()).map(part => read(part.trim()))
+}
 
 // Each cycle starts at its lowest point, and its points are numbered from 1.
 pub fn cycles(permutation: Images) -> List<List<Int>> {

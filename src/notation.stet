@@ -63,11 +63,15 @@ pub fn on_one_line(pasted: Str) -> Text {
   line
 }
 
-// Reads one or more permutations with commas between them.
+// Reads one or more permutations with commas between them. Spare commas may follow any of them.
 pub fn read_all(text: Str) -> List<Permutation> {
   var scanner = scan.new(text)
   var written: List<List<WrittenCycle>> = [scan_permutation(edit scanner)]
-  while scanner.eat_token(",") { written.push(scan_permutation(edit scanner)) }
+  while scanner.eat_token(",") {
+    if scanner.skip_to_token() is none | some(',') { continue }
+    written.push(scan_permutation(edit scanner))
+  }
+
   if scanner.skip_to_token() is not none { fail Mistake.expected_comma }
 
   // Textbooks write (123) for (1 2 3). That's only safe to assume if no cycle separates its points.

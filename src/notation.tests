@@ -1,3 +1,7 @@
+import ./helpers { images }
+import ./model
+import ./samples { Recipe }
+
 fn rewritten(text: Str) -> Text { read_all(text).map(read => write(read)).join(", ") }
 
 test "a permutation is written one way, however it was typed" {
@@ -14,12 +18,24 @@ test "cycles are applied from right to left" {
   expect rewritten("(2 3)(1 2)") == "(1 3 2)"
 }
 
+test "spare commas after a permutation are ignored" (recipe: Recipe, choices: [u8; 3]) {
+  var text = ""
+  for at, permutation in recipe.permutations() {
+    text.add(permutation + [",", ", ", ",,", " , ,\t, "][choices[at] % 4])
+  }
+
+  expect read_all(text).map(read => images(read)) == model.read_all(text)
+  expect read_all(text) == read_all(recipe.permutations().join(", "))
+}
+
 test "a missing permutation is refused" {
-  expect read_all(each("", " ", "1 2", "(1 2),", ",(1 2)", "é")) fails :expected_cycle
+  expect read_all(each("", " ", "1 2", ",", ",(1 2)", "(1 2), , 3", "é")) fails :expected_cycle
 }
 
 test "an unfinished cycle is refused" {
-  expect read_all(each("(1 2", "(a b)", "(1 -2)", "(1,,2)", "((1 2))")) fails :expected_point
+  expect read_all(
+    each("(1 2", "(a b)", "(1 -2)", "(1,,2)", "(1,2,)", "((1 2))")
+  ) fails :expected_point
 }
 
 expect read_all("(1 2) 3") fails :expected_comma

@@ -70,6 +70,18 @@ test "a refusal says why, and leaves the text to be mended" {
   expect screen_after("(12), (123456)\r").contains("more than 120 elements")
 }
 
+test "a comma may be spare after a permutation, but not before the first or inside a cycle" {
+  (typed, shown) = each(
+    ("(1 2),", "G ≅ C2, order 2, generated by (1 2)\n"),
+    ("(1 2), , (1 2 3)", "G ≅ S3, order 6, generated by (1 2), (1 2 3)\n"),
+    (", (1 2)", "Expected a permutation, written in cycles such as (1 2 3)."),
+    (",", "Expected a permutation, written in cycles such as (1 2 3)."),
+    ("(1,,2)", "Expected a point's number, or a ) to close the cycle."),
+  )
+
+  expect screen_after("{typed}\r").contains(shown)
+}
+
 test "a repeated point is named before its cycle, which stays in the field" {
   short = screen_after("(1 2 2 1)\r")
   expect short.contains("│ > (1 2 2 1) │\n│ Point 2 is repeated in the cycle (1 2 2 1). │")

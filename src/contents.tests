@@ -1,5 +1,5 @@
 // The filter on the permutations that a subgroup contains, as the student sees it.
-import ./student { Student, down, end, escape, pasted }
+import ./student { Student, down, end, escape, paste, pasted }
 
 const s4 = "(1 2), (1 2 3 4)"
 const clear_field = "\x15"  // That's Ctrl-U.
@@ -104,6 +104,15 @@ test "permutations can be pasted one to a line" {
   var student = Student(s4)
   student.press("e" + pasted("(3 4)\r\n(1 2)\r\n"))
   expect student.names() == "H1 H3 H10" and student.shows("e [contains (3 4), (1 2)]")
+}
+
+test "a pasted line can be added to the text that's in force" {
+  var student = Student(s4)
+  student.ask_for("(1 2)")
+  student.press("e" + paste("\n(3 4)"))
+  expect student.field() == ["(1 2), (3 4)"]
+  student.press("\r")
+  expect student.names() == "H1 H3 H10" and student.shows("e [contains (1 2), (3 4)]")
 }
 
 test "a quotient starts without the filter, and there a permutation stands for its coset" {

@@ -46,6 +46,29 @@ test "so is a line break inside a cycle" {
   expect screen.contains("G ≅ D4, order 8, generated by (1 2 3 4), (1 3)\n")
 }
 
+test "lines that are pasted one at a time get commas too" {
+  keys = paste("(1 2)\n") + paste("(1 2 3 4)\r\n")
+  expect screen_after(keys).contains("│ > (1 2), (1 2 3 4), │")
+  screen = screen_after("{keys}\r")
+  expect screen.contains("G ≅ S4, order 24,") and screen.contains("╭ 30 subgroups")
+}
+
+test "pastes with no line break are multiplied" {
+  screen = screen_after(paste("(1 2)") + pasted("(1 2 3 4)"))
+  expect screen.contains("G ≅ C3, order 3, generated by (2 3 4)\n")
+}
+
+test "a paste may end inside a cycle, inside a CRLF or before a comma" {
+  screen = screen_after(paste("(1 2\r") + paste("3 4)\r") + paste("\n") + pasted(", (1 3)"))
+  expect screen.contains("G ≅ D4, order 8, generated by (1 2 3 4), (1 3)\n")
+}
+
+test "a line break that starts a paste follows the text before the cursor, and is undone at once" {
+  keys = "(1 2)  , e" + "\x1b[D".repeat(3) + paste(" \n(3 4)")  // Those are Left.
+  expect screen_after(keys).contains("│ > (1 2), (3 4), e │")
+  expect frame_after("{keys}\x1f").text().contains("> (1 2)  , e ")  // That's Ctrl-_.
+}
+
 test "cycles that are side by side on one line are multiplied" {
   keys = each("(1 2) (1 2 3)\r", pasted("(1 2) (1 2 3)"))
   expect screen_after(keys).contains("G ≅ C2, order 2, generated by (2 3)\n")

@@ -1,17 +1,10 @@
 // However much was typed, a refusal's reason is on the screen.
 import ./samples { cycle }
-import ./student { Student, pasted, unspaced }
+import ./student { Field, Student, pasted, unspaced }
 
 type Columns = Int where 40 <= it <= 100
 type Length = Int where 0 <= it <= 600
 type FewPoints = Int where 1 <= it <= 6
-
-// Where permutations are asked for, and the keys that lead there from the first group's list.
-table Field       | keys: Str | title: Str {
-  new_group       | "g\x15"   | "Small Group Explorer"
-  filter          | "e"       | "Contains"
-  quotient_filter | "\r/e"    | "Contains"
-}
 
 // What she can read after pasting this into the lowest terminal of its width, without the spaces.
 fn refusal(field: Field, typed: Str, columns: Columns) -> Text {

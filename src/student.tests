@@ -17,6 +17,13 @@ pub fn paste(text: Str) -> Text { "\x1b[200~{text}\x1b[201~" }
 // The keys that paste some text, and then press Enter.
 pub fn pasted(text: Str) -> Text { paste(text) + "\r" }
 
+// Where permutations are asked for, and the keys that lead there from the first group's list.
+pub table Field   | keys: Str | title: Str {
+  new_group       | "g\x15"   | "Small Group Explorer"
+  filter          | "e"       | "Contains"
+  quotient_filter | "\r/e"    | "Contains"
+}
+
 pub type Student { app: App, session: ui.Session, size: (Int, Int) }
 
 // She starts by pasting her permutations.

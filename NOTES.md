@@ -11,7 +11,7 @@ There are none.
 5. Opening a subgroup shows all of its largest proper subgroups and all of its conjugates, once each, and no others.
 6. Each element is in exactly one coset, and a quotient combines cosets as their elements combine.
 7. A filter hides no subgroup that matches it, and shows none that doesn't.
-8. Pasting permutations one to a line gives the same group as typing them with commas between them.
+8. Pasting permutations one to a line gives the same group as typing them with commas between them. Text gives the same group or filter whether I paste it whole or in pieces, one after another.
 9. Wrapping never drops, repeats or reorders any part of an element, and I can bring all of it into view on the small terminals that are named below.
 10. Each relative is exactly the subgroup that its definition gives, in the group that I'm in.
 11. K is listed above H just when H is one of K's largest proper subgroups, and its row says yes just when H's normalizer contains K.
@@ -26,7 +26,8 @@ There are none.
 - Points are numbered from 1, up to the largest 64-bit integer. Spaces or commas separate them.
 - Spare commas after a permutation are ignored, as in `(1 2),` and `(1 2), , (3 4)`. A comma before the first permutation, or a doubled one inside a cycle, is refused.
 - (123) means (1 2 3) if no cycle in the input separates its points. Otherwise it's refused as ambiguous.
-- In a paste, a line break (LF, CR or CRLF) between a `)` or `e` and a following `(` or `e` separates two permutations, if only blanks and more line breaks lie between them. The field shows one comma and one space for that whole gap. Any other line break is a blank: inside a cycle, beside a comma, or at either end of the paste.
+- In a paste, a line break (LF, CR or CRLF) between a `)` or `e` and a following `(` or `e` separates two permutations, if only blanks and more line breaks lie between them. The field shows one comma and one space for that whole gap, and for such a gap that runs from a `)` or `e` to the end of the paste. Any other line break is a blank, as it is inside a cycle or beside a comma.
+- A line break at the start of a paste counts as it would if the text before the cursor had been pasted with it, so blanks before the cursor are part of its gap. The text after the cursor makes no difference.
 - A cycle that repeats a point is refused with the reason first: "Point 7 is repeated in the cycle (1 7 2 7)." It names the first point that's met a second time, reading from the left. The other refusals quote at most 30 digits of a number, and then an ellipsis, so that their reasons stay in view.
 - Refused input stays in the field to be mended, and the old group stays until a new one is accepted.
 - Subgroups are named H1, H2 and so on, from the largest down, and include the whole group and the trivial one. Their names don't depend on which generators were typed. Each further quotient takes the next letter of H, J, L, M and N, and then starts again.

@@ -45,8 +45,8 @@ pub fn write_all(permutations: [Permutation]) -> Text {
   permutations.map(permutation => write(permutation)).join(", ")
 }
 
-// Pasted text, as it would be typed. Line breaks between two permutations become a comma, and any
-// others become blanks.
+// Pasted text, as it would be typed. Line breaks between two permutations become a comma, as do
+// those after the last one, since the next paste may bring another. Any others become blanks.
 pub fn on_one_line(pasted: Str) -> Text {
   var scanner = scan.new(pasted), line = ""
   while not scanner.is_at_end() {
@@ -55,7 +55,7 @@ pub fn on_one_line(pasted: Str) -> Text {
     blanks = gap.replace("\r\n", " ").replace("\r", " ").replace("\n", " ")
     is_separator = (gap.has('\r') or gap.has('\n'))
       and word.bytes.last() is some(')' | 'e')
-      and scanner.peek() is some('(' | 'e')
+      and scanner.peek() is none | some('(' | 'e')
     line.add(word)
     line.add(if is_separator { ", " } else { blanks[..] })
   }

@@ -46,7 +46,10 @@ expect read_all("(12), (1 2 3)") fails :ambiguous_cycle("12")
 
 test on_one_line {
   "(1 2) \r\n\t\n (3 4)\re\ne\r\n(5 6)" => "(1 2), (3 4), e, e, (5 6)"
-  "\n(1\r\n2),\r(3 4)\n,e\r\n"          => " (1 2), (3 4) ,e "
+  "\n(1\r\n2),\r(3 4)\n,e\r\n"          => " (1 2), (3 4) ,e, "
+  "(1 2) \r\n\t"                        => "(1 2), "
+  "(1 2),\n"                            => "(1 2), "
+  "(1 2\n"                              => "(1 2 "
   "(1 2) \t(3 4)"                       => "(1 2) \t(3 4)"
   "(1 2)\né\n(3 4)"                     => "(1 2) é (3 4)"
   ""                                    => ""

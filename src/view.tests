@@ -35,7 +35,7 @@ test "permutations that are pasted one to a line get commas between them" {
   expect screen.contains("G ≅ S3, order 6,") and screen.contains("╭ 6 subgroups")
 }
 
-test "a line break beside a comma, or at either end of a paste, is a blank" {
+test "a line break beside a comma, or before the first permutation, is a blank" {
   screen = screen_after(pasted("\r\n(1 2 3),\r\n\r\n(2 3 4) \r\n\r\ne\r\n"))
   expect screen.contains("G ≅ A4, order 12, generated by (1 2 3), (2 3 4), e\n")
   expect screen.contains("╭ 10 subgroups")

@@ -9,10 +9,14 @@ pub fn show(name: Str, edit editor: tui.Editor, placeholder: Str) -> Bool {
   var is_entered = false
   ui.control(name, width: :fill, has_focus => {
     is_entered = ui.is_pressed(:enter)
-    ui.on_event(event => match event {
-      :paste(text) => editor.handle_event(:paste(notation.on_one_line(text)))
-      :key(key, mods) if edits_one_line(key, mods) => editor.handle_event(event)
-      else => false
+    ui.on_event(event => {
+      match event {
+        :paste(text) => insert_pasted(edit editor, text)
+        :key(key, mods) if edits_one_line(key, mods) => return editor.handle_event(event)
+        else => return false
+      }
+
+      true
     })
 
     ui.canvas(height: :fixed(1), (edit frame) => {
@@ -26,6 +30,17 @@ pub fn show(name: Str, edit editor: tui.Editor, placeholder: Str) -> Bool {
   })
 
   is_entered
+}
+
+// What a line break means depends on the last character before it that isn't a blank. So the text
+// from there to the cursor is taken out, and pasted again with the rest, all as one step to undo.
+fn insert_pasted(edit editor: tui.Editor, pasted: Str) {
+  editor.end_undo_step()
+  last = max(editor.before_cursor.trim_end().size - 1, 0)
+  lead = editor.replace(last, editor.before_cursor.size, "")
+  cursor = editor.before_cursor.size
+  _ = editor.replace(cursor, cursor, notation.on_one_line(lead + pasted))
+  editor.end_undo_step()
 }
 
 // The editor has other keys too, for a history and for text of several lines.

@@ -69,6 +69,16 @@ test "a line break that starts a paste follows the text before the cursor, and i
   expect frame_after("{keys}\x1f").text().contains("> (1 2)  , e ")  // That's Ctrl-_.
 }
 
+test "on a terminal that doesn't mark pastes, an LF still separates permutations" {
+  expect screen_after("(1 2)\n(1 2 3 4)\n\r").contains("G ≅ S4, order 24,")
+  expect screen_after("{s4}e(1 2)\n(3 4)\n\r").contains("e [contains (1 2), (3 4)]")
+}
+
+test "and it still separates points" {
+  expect screen_after("(1 2\n3 4)").contains("│ > (1 2 3 4) │")
+  expect screen_after("(1 2\n3 4)\r").contains("G ≅ C4, order 4,")
+}
+
 test "cycles that are side by side on one line are multiplied" {
   keys = each("(1 2) (1 2 3)\r", pasted("(1 2) (1 2 3)"))
   expect screen_after(keys).contains("G ≅ C2, order 2, generated by (2 3)\n")

@@ -102,6 +102,21 @@ test "so does pasting them in pieces, and it gives the same filter" (
   expect list_after(typed, field, in_pieces(edit rng, lines)) == expected
 }
 
+test "so does sending them with no paste marks, and LF between the lines" (
+  recipe: Recipe,
+  field: Field,
+  seed: u32,
+) {
+  set_time_limit(120s)
+  typed = recipe.typed()
+  var rng = random.new(seed)
+
+  // As keys, a CR is Enter and a tab moves the focus.
+  keys = worksheet(edit rng, typed).replace("\r", "\n").replace("\t", " ")
+  expected = list_after(typed, field, typed)
+  expect expected is not none and list_after(typed, field, keys) == expected
+}
+
 // Some of these can't be read, and some only look like blanks.
 const scraps: List<Text> = [
   "(1 2)",

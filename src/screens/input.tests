@@ -69,3 +69,12 @@ test "apart from pasted lines, it acts and looks like the library's field" (
   keys = pressed.map(key => key.bytes).join("") + "\r"
   expect outcome(:ours, keys, columns) == outcome(:library, keys, columns)
 }
+
+test "among any other keys, an LF acts as a paste of one line break" (
+  lines: List<List<Key>>,
+  columns: Columns,
+) {
+  typed = lines.map(line => line.map(key => key.bytes).join(""))
+  expect outcome(:ours, typed.join("\n") + "\r", columns).entered
+    == outcome(:ours, typed.join(paste("\n")) + "\r", columns).entered
+}

@@ -9,7 +9,7 @@ Type permutations as cycles, with commas between them, or press Down to pick an 
 
 You can also paste permutations one to a line, all at once or a line at a time, and the field shows a comma between them. Spare commas after a permutation are ignored. Cycles side by side on one line are still multiplied. Pasting lines has two limits:
 - A permutation that was wrapped between two cycles is read as two, unless you delete the comma.
-- It needs a terminal that marks pastes (bracketed paste). On any other, a line break arrives as a key, usually Enter.
+- On a terminal that doesn't mark pastes (bracketed paste), a CR is Enter. An LF, or Ctrl-J, is a line break on any terminal.
 
 ## A first walk
 1. Type `(1 2), (1 2 3 4)` and press Enter. This is S4, which has 30 subgroups.
@@ -79,7 +79,7 @@ These are only tested:
 - **Reading and writing cycles,** on examples and against a separate plain model.
 - **Refusals.** On small terminals, the reason stays in view however long the cycle or the number is. The search for a cycle's first repeated point is proved, but not the message that names it.
 - **The filter on elements, from the keys to the screen.** In random groups, their quotients and quotients of those, tests ask for random permutations, and compare the rows and the line of filters with the model. In S4, they mix it with the other filters, and with text that's refused or cancelled. Which permutation a refusal names is tested on examples.
-- **Pasted lines.** Random permutations, pasted one to a line with every kind of line break, give the same screen as typing them with commas. They do so in both fields when they're cut anywhere and pasted in pieces.
+- **Pasted lines.** Random permutations, pasted one to a line with every kind of line break, give the same screen as typing them with commas. They do so in both fields when they're cut anywhere and pasted in pieces, or sent as keys with LF between them.
 - **What the screens say.** Tests read the list, the subgroups' pages, their relatives and the cosets off the screen, and compare them with the model. That includes the names of elements and cosets, types such as D4, which subgroup one in a quotient comes from, and that no subgroup could have fewer generators. They visit every subgroup of 14 sample groups, among them Q8, three other dicyclic groups, SL(2,3), SL(2,5) and S5. For the samples of up to 24 elements, they also visit every quotient, and every quotient of those. They visit a few such pages of random groups, made from swaps of six points or from a sample's elements.
 - **That an opened subgroup's lists can be read at 80 by 24,** and that each row opens the subgroup that it names, mainly on the symmetries of polygons with up to 60 corners.
 - **That small terminals hide nothing.** From 40 by 12 or 80 by 10 up, tests bring each row, element and coset of random groups into view, and read in full what a subgroup's rows cut short. In quotients, they only read a subgroup's lists and its page of relatives. On that page, each role, name and yes or no has to be whole, and at 80 by 24 so do all six relatives, apart from their generators.

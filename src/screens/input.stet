@@ -12,6 +12,7 @@ pub fn show(name: Str, edit editor: tui.Editor, placeholder: Str) -> Bool {
     ui.on_event(event => {
       match event {
         :paste(text) => insert_pasted(edit editor, text)
+        :key(:char('j'), :ctrl) => insert_pasted(edit editor, "\n")  // That's how an LF arrives.
         :key(key, mods) if edits_one_line(key, mods) => return editor.handle_event(event)
         else => return false
       }

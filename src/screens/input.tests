@@ -15,7 +15,6 @@ table Key   | bytes: Text {
   tab       | "\t"
   enter     | "\r"
   alt_enter | "\x1b\r"
-  ctrl_j    | "\n"
   ctrl_k    | "\x0b"
   ctrl_n    | "\x0e"
   ctrl_p    | "\x10"

@@ -2,6 +2,7 @@
 import sockets { FakeSignals }
 import system { FakeEnv, FakeLog, FakeStdin, FakeStdout }
 import unix { FakeTerminal }
+import extra/tui
 
 with Env = FakeEnv.new(),
   Log = FakeLog.new(),
@@ -35,4 +36,47 @@ test "the terminal is put back after SIGTERM" {
 test "it says so if there's no terminal" {
   Terminal.attached = false
   expect main() == 1 and Log.lines.any(line => line.contains("can't use the terminal"))
+}
+
+const s4 = "(1 2), (1 2 3 4)\r"
+const s4_over_h13 = s4 + "no4\r\r/"
+const backspace = "\x7f"
+
+// A terminal sends Alt with a key as Esc and then that key.
+fn alt(key: Str) -> Text { "\x1b{key}" }
+
+// What a new run shows after these bursts of keys, which come a second apart. They mustn't quit.
+fn frame_after(bursts: [Text]) -> tui.Frame {
+  for at, keys in bursts { Stdin.after(1s * (at + 1), keys) }
+  Stdin.after(1s * (bursts.size + 1), "\x03")
+  Stdout.out = []
+  expect main() == 130
+
+  (drawn, _) = Stdout.out.cut_bytes("\x1b[?1049l")  // That puts the shell's screen back.
+  var pane = tui.Pane.new(80, 24, 0)
+  _ = pane.push(drawn)
+  pane.frame(0)
+}
+
+fn screen_after(bursts: [Text]) -> Text { frame_after(bursts).text() }
+
+test "Alt-Backspace deletes a word in the field, and does nothing on a page" {
+  run_as_written()
+  deleted = "(1 2), (1 2 3 45" + alt(backspace)
+  expect screen_after([deleted]).contains("│ > (1 2), (1 2 3  ")
+  expect screen_after([deleted, "4)\r"]).contains("G ≅ S4")
+
+  opened = "{deleted}4)\r\r" + alt("q") + alt(backspace)
+  expect screen_after([opened]).starts_with("G › H1 ")
+  expect screen_after([opened, "\x1b"]).contains("╭ 30 subgroups")
+}
+
+test "Alt with a letter keeps a quotient's field, its text and the other filters" {
+  run_as_written()
+  (typed, alts) = ("{s4_over_h13}ae(1 2)", alt("b") + alt("f") + alt("x"))
+  expect screen_after([typed, alts]) == screen_after([typed])
+
+  list = screen_after([typed, alts, "\r"])
+  expect list.contains("G/H13 ≅ S3") and list.contains("[abelian]")
+  expect list.contains("╭ 1 of 6 subgroups") and list.contains("│J3 ")
 }

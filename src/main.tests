@@ -80,3 +80,48 @@ test "Alt with a letter keeps a quotient's field, its text and the other filters
   expect list.contains("G/H13 ≅ S3") and list.contains("[abelian]")
   expect list.contains("╭ 1 of 6 subgroups") and list.contains("│J3 ")
 }
+
+// Everywhere that the focus can be, and the keys that lead there. In a field, they leave the cursor
+// between 12 and 34.
+table Place         | is_field: Bool | keys: Text {
+  first_screen      | true           | two_words
+  examples          | false          | "(1 2)\t"
+  new_group         | true           | "{s3}g\x15{two_words}"
+  orders            | true           | "{s3}o{two_words}"
+  contents          | true           | "{s3}e{two_words}"
+  quotient_contents | true           | "{s3}o1\r\r/ae{two_words}"
+  list              | false          | "{s3}a\x1b[B"
+  quotient          | false          | "{s3}o1\r\r/a\x1b[B"
+  subgroup          | false          | "{s3}\r\x1b[B"
+  elements          | false          | "{s3}\r\t\t"
+  relabeling        | false          | "{s3}o2\r\r\tb"
+  cosets            | false          | "{s3}\rc"
+  relatives         | false          | "{s3}\rr\x1b[B"
+  help              | false          | "{s3}\r?"
+}
+
+const s3 = "(12), (123)\r"
+const two_words = "7 12 34 8" + "\x1b[D".repeat(5)  // Those are Left.
+
+test "in every field, Alt moves and deletes by words" {
+  run_as_written()
+  place = each(Place.all.filter(place => place.is_field))
+
+  // A typed | shows where the cursor is.
+  (key, text) =
+    each(("b", "7 |12 34 8"), ("f", "7 12 34| 8"), (backspace, "7 | 34 8"), ("d", "7 12| 8"))
+  expect screen_after([place.keys, alt(key), "|"]).contains(" {text}  ")
+}
+
+test "otherwise, Alt with a letter, a digit or Backspace changes nothing anywhere" {
+  set_time_limit(120s)
+  run_as_written()
+  place = each(Place.all)
+  before = frame_after([place.keys])
+  letters = "abcdefghijklmnopqrstuvwxyz"
+  for key in "{letters}{letters.upper_ascii()}é0123456789{backspace}".chars {
+    if place.is_field and "bdf{backspace}".chars.has(key) { continue }
+    after = frame_after([place.keys, alt("{key}")])
+    expect after.runs() == before.runs() and after.cursor == before.cursor
+  }
+}

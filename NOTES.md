@@ -17,6 +17,7 @@ There are none.
 11. K is listed above H just when H is one of K's largest proper subgroups, and its row says yes just when H's normalizer contains K.
 12. With only the filter on elements on, the last row is exactly the subgroup that my permutations generate, in the group that I'm in.
 13. Text that's refused or cancelled changes neither my filter nor my group.
+14. Alt with a letter, a digit or Backspace never quits, closes a field or leaves a page.
 
 ## Other rules
 - A group may have up to 120 elements. A larger one is refused, and never cut short.
@@ -29,6 +30,7 @@ There are none.
 - In a paste, a line break (LF, CR or CRLF) between a `)` or `e` and a following `(` or `e` separates two permutations, if only blanks and more line breaks lie between them. The field shows one comma and one space for that whole gap, and for such a gap that runs from a `)` or `e` to the end of the paste. Any other line break is a blank, as it is inside a cycle or beside a comma.
 - A line break at the start of a paste counts as it would if the text before the cursor had been pasted with it, so blanks before the cursor are part of its gap. The text after the cursor makes no difference.
 - In both fields for permutations, an LF that arrives as a key (Ctrl-J) acts as a paste of one line break. A CR that arrives as a key is Enter.
+- For Alt-B, Alt-F, Alt-Backspace and Alt-D, a word is a run of letters and digits, so each point is one. Any brackets, commas and blanks between it and the cursor are passed over, or deleted with it. Alt with a punctuation mark or Enter does nothing.
 - A cycle that repeats a point is refused with the reason first: "Point 7 is repeated in the cycle (1 7 2 7)." It names the first point that's met a second time, reading from the left. The other refusals quote at most 30 digits of a number, and then an ellipsis, so that their reasons stay in view.
 - Refused input stays in the field to be mended, and the old group stays until a new one is accepted.
 - Subgroups are named H1, H2 and so on, from the largest down, and include the whole group and the trivial one. Their names don't depend on which generators were typed. Each further quotient takes the next letter of H, J, L, M and N, and then starts again.

@@ -11,6 +11,8 @@ You can also paste permutations one to a line, all at once or a line at a time, 
 - A permutation that was wrapped between two cycles is read as two, unless you delete the comma.
 - On a terminal that doesn't mark pastes (bracketed paste), a CR is Enter. An LF, or Ctrl-J, is a line break on any terminal.
 
+In the fields for permutations and for orders, Alt-B and Alt-F move back and forward by a word, and Alt-Backspace and Alt-D delete the word before and after the cursor. They do nothing elsewhere, and Alt with any other letter or digit does nothing at all. A terminal sends Alt as Esc and then the key, so a key that follows Esc within an instant may be read as Alt with that key.
+
 ## A first walk
 1. Type `(1 2), (1 2 3 4)` and press Enter. This is S4, which has 30 subgroups.
 2. Press `n` to keep the four normal ones. Press Down and Enter to open A4.
@@ -85,4 +87,5 @@ These are only tested:
 - **That small terminals hide nothing.** From 40 by 12 or 80 by 10 up, tests bring each row, element and coset of random groups into view, and read in full what a subgroup's rows cut short. In quotients, they only read a subgroup's lists and its page of relatives. On that page, each role, name and yes or no has to be whole, and at 80 by 24 so do all six relatives, apart from their generators.
 - **Where long elements break.** On those terminals, tests follow each element and coset's name through its lines, in quotients too, for polygons whose points have up to 19 digits. Nothing may be lost or out of order, or split where it needn't be.
 - **The trail at the top,** on random walks and at random widths.
+- **Alt.** Tests press it with every letter, digit and Backspace, in each field and on each kind of page. The four keys for words have to work in the fields, and nothing else may change the screen.
 - **The keys,** including that the filter is the one that the student's keys asked for, and that going back returns to the same panel and row.

@@ -113,15 +113,21 @@ test "in every field, Alt moves and deletes by words" {
   expect screen_after([place.keys, alt(key), "|"]).contains(" {text}  ")
 }
 
-test "otherwise, Alt with a letter, a digit or Backspace changes nothing anywhere" {
+test "otherwise, Alt with a character, Enter or Backspace changes nothing anywhere" {
   set_time_limit(120s)
   run_as_written()
   place = each(Place.all)
   before = frame_after([place.keys])
   letters = "abcdefghijklmnopqrstuvwxyz"
-  for key in "{letters}{letters.upper_ascii()}é0123456789{backspace}".chars {
+  for key in "{letters}{letters.upper_ascii()}é0123456789(),?/\r{backspace}".chars {
     if place.is_field and "bdf{backspace}".chars.has(key) { continue }
     after = frame_after([place.keys, alt("{key}")])
     expect after.runs() == before.runs() and after.cursor == before.cursor
   }
+}
+
+test "each Esc goes back by itself, even if it's held down" {
+  run_as_written()
+  escapes: List<Text> = each(["\x1b", "\x1b"], ["\x1b\x1b"])
+  expect screen_after(["{s3}\rc"] + escapes) == screen_after([s3])
 }

@@ -8,8 +8,15 @@ pub const up = "\x1b[A"
 pub const down = "\x1b[B"
 pub const end = "\x1b[F"
 pub const home = "\x1b[H"
-pub const escape = "\x1b"
+pub const escape = "\x1b{pause}"
 const scrollbar = "┃"
+
+// Among keys, this stands for a moment's wait. Without one, Esc and the next key are Alt with it.
+const pause = "⏸"
+
+pub fn send(edit session: ui.Session, keys: Str) {
+  for burst in keys.split_text(pause) { session.send_keys(burst) }
+}
 
 // The keys that paste some text, on a terminal that marks pastes.
 pub fn paste(text: Str) -> Text { "\x1b[200~{text}\x1b[201~" }
@@ -33,7 +40,7 @@ pub fn Student.new(typed: Str, size: (Int, Int) = (80, 24)) -> Student {
   student
 }
 
-pub fn Student.press(edit self, keys: Str) { @session.send_keys(keys, uses_alt: false) }
+pub fn Student.press(edit self, keys: Str) { send(edit @session, keys) }
 
 fn Student.look(edit self) -> tui.Frame {
   @session.render((edit provider) => with ui.View = edit provider { view.show(edit @app) })

@@ -4,13 +4,13 @@ import ./helpers { images }
 import ./model
 import ./notation
 import ./samples { cycle, polygon }
-import ./student { Student, down, end, escape, home, paste, pasted }
+import ./student { Student, down, end, escape, home, paste, pasted, send }
 
 const s4 = "(1 2), (1 2 3 4)\r"
 
 fn frame_after(keys: Str, size: (Int, Int) = (80, 24)) -> tui.Frame {
   var app = App.new(), session = ui.Session.new(size)
-  session.send_keys(keys, uses_alt: false)
+  send(edit session, keys)
   session.render((edit provider) => with ui.View = edit provider { show(edit app) })
 }
 
@@ -360,7 +360,7 @@ test "however a page is left, Esc comes back to the same panel and row" (
     session.send_keys(move.keys)
     after = place(edit app, edit session)
     if move is :help | :regenerate {
-      session.send_keys(escape)
+      send(edit session, escape)
       expect place(edit app, edit session) == before
     } else if after.0 > before.0 {
       expect ["maximal", "left", "roles", "subgroups"].any(first => after.1 == first)
@@ -369,7 +369,7 @@ test "however a page is left, Esc comes back to the same panel and row" (
   }
 
   for before in reverse left_from {
-    session.send_keys(escape)
+    send(edit session, escape)
     expect place(edit app, edit session) == before
   }
 }

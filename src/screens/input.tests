@@ -15,6 +15,11 @@ table Key   | bytes: Text {
   tab       | "\t"
   enter     | "\r"
   alt_enter | "\x1b\r"
+  alt_b     | "\x1bb"
+  alt_d     | "\x1bd"
+  alt_f     | "\x1bf"
+  alt_y     | "\x1by"
+  alt_erase | "\x1b\x7f"
   ctrl_k    | "\x0b"
   ctrl_n    | "\x0e"
   ctrl_p    | "\x10"

@@ -128,6 +128,42 @@ test "a quotient starts without the filter, and there a permutation stands for i
   expect student.names() == "H1 H2 H3 H4 H5 H13"
 }
 
+const leave_out_name = "Leave out the subgroup's name, and type only the permutation."
+
+test "a coset's name is refused with what to leave out, and can be mended" {
+  var student = Student(s4)
+  student.press("no4\r\r/")
+  student.ask_for("(1 2)H13")
+  expect student.field()[1..] == ["(1 2)H13", leave_out_name]
+  student.press("\x7f\x7f\x7f\r")  // Those are Backspace.
+  expect student.names() == "J1 J3"
+}
+
+test "so it is in a further quotient, before any other reason" {
+  var student = Student(s4)
+  student.press("no4\r\r/o3\r\r/")
+  expect student.shows("(G/H13)/J2 ≅ C2")
+  typed = each("(1 2)H13J2", "eH13J2", "(1 1)H13", "(1 5), (1 2)N1")
+  student.ask_for(typed)
+  expect student.field()[1..] == [typed, leave_out_name]
+}
+
+test "other letters, and a name outside a quotient, are refused as any stray text is" {
+  (keys, typed) = each(
+    ("e", "(1 2)H13"),
+    ("g\x15", "(1 2)H13"),
+    ("no4\r\r/g\x15", "(1 2)H13"),
+    ("no4\r\r/e", "(1 2)H 13"),
+    ("no4\r\r/e", "(1 2)h13"),
+    ("no4\r\r/e", "(1 2)K4"),
+    ("no4\r\r/e", "(1 2)H"),
+  )
+
+  var student = Student(s4)
+  student.press("{keys}{typed}\r")
+  expect student.shows("Expected a comma before the next permutation.")
+}
+
 test "on the other pages, e does nothing" {
   var student = Student(s4)
   student.press(each("\r", "\rc", "\rr", "?"))

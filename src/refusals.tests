@@ -1,14 +1,18 @@
 // However much was typed, a refusal's reason is on the screen.
 import ./samples { cycle }
-import ./student { Field, Student, pasted, unspaced }
+import ./student { Field, Student, end, pasted, unspaced }
 
 type Columns = Int where 40 <= it <= 100
 type Length = Int where 0 <= it <= 600
 type FewPoints = Int where 1 <= it <= 6
 
+fn lowest_terminal(columns: Columns) -> (Int, Int) {
+  (columns, if columns < 80 { 12 } else { 10 })
+}
+
 // What she can read after pasting this into the lowest terminal of its width, without the spaces.
 fn refusal(field: Field, typed: Str, columns: Columns) -> Text {
-  var student = Student("(1 2)", (columns, if columns < 80 { 12 } else { 10 }))
+  var student = Student("(1 2)", lowest_terminal(columns))
   student.press(field.keys + pasted(typed))
   student.read().panel(field.title).unspaced()
 }
@@ -50,4 +54,22 @@ test "so does a permutation of any length that isn't in the group" (
 ) {
   field = each(Field.filter, Field.quotient_filter)
   expect refusal(field, cycle(length + 3), columns).contains(unspaced("Not in this group: (1 2 3"))
+}
+
+test "any name from a quotient's rows is refused as a name, whatever else is wrong" (
+  length: Length,
+  columns: Columns,
+  choices: [u8; 3],
+) {
+  // Six quotients use every letter, and then the first again.
+  descent = "{end}\r/".repeat(each(1..=6))
+  var reader = Student("(1 2)"), asker = Student("(1 2)", lowest_terminal(columns))
+  reader.press(descent)
+  names = reader.read_whole().panels()[0].rows().flat_map(row => [row["Name"], row["Generators"]])
+
+  others: List<Text> = ["", "(1 2), ", ",", "(1 1)", "(0 1), ", "(1 ", "é", cycle(length + 3)]
+  (before, after) = (others[choices[0] % others.size], others[choices[1] % others.size])
+  asker.press("{descent}e" + pasted(before + names[choices[2] % names.size] + after))
+  reason = "Leave out the subgroup's name, and type only the permutation."
+  expect asker.read().panel("Contains").unspaced().ends_with(unspaced(reason))
 }

@@ -55,7 +55,7 @@ There are none.
 - A coset is named after its member that moves the fewest points, with ties going to the lowest cycles.
 - Filters apply to the list of all subgroups. An opened subgroup's lists and those on its page of relatives are never filtered, and a quotient starts with no filter.
 - The filter on elements reads its permutations, typed or pasted, as a new group's are read, and refuses them for the same reasons. Text that can be read is refused if a permutation isn't in the group, as in "Not in this group: (1 2).", which names the first such one. Only a whole permutation has to be in the group, and not each of its cycles.
-- Inside a quotient, however deep, a permutation in that filter stands for the coset that it falls in. So any permutation of the first group is accepted there, and a coset's name, such as (1 2)H13, isn't.
+- Inside a quotient, however deep, a permutation in that filter stands for the coset that it falls in. So any permutation of the first group is accepted there, and a coset's name, such as (1 2)H13, isn't. In a quotient's field, text that has H, J, L, M or N directly followed by a digit is refused with "Leave out the subgroup's name, and type only the permutation.", before any other reason.
 - That filter's field opens on the text that's in force, as it was typed, with the cursor at its end. Enter selects the first row, and turns the filter off if the field is blank. Esc leaves the filter and the row as they were.
 - The line of filters shows those permutations in the order given, repeats included, each written in the usual way, as in `[contains (1 2), (3 4)]`. It shows permutations in a quotient too. If that doesn't fit on one row with the other filters, it takes a row of its own, and is cut short only if it's too long for that.
 - A trail that doesn't fit starts with `… › `, and shows as many of its last steps as fit whole. If even the last one doesn't fit that way, it shows `…` and as much of that step's end as fits.

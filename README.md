@@ -41,7 +41,7 @@ In the list, `e` asks for permutations, typed or pasted as for a new group, and 
 In S5, ask for `(1 2 3 4 5)`, and five subgroups are left. Press `e` again, add `, (2 5)(3 4)`, and press Enter. The last row is now H32, a D5.
 - Esc leaves the filter as it was, and entering nothing turns it off.
 - A permutation that isn't in the group is refused, and the text stays in the field to be mended.
-- Inside a quotient, type permutations of the first group. Each stands for its coset, so in S4/H13 both `(1 2)` and `(3 4)` ask for (1 2)H13.
+- Inside a quotient, type permutations of the first group. Each stands for its coset, so in S4/H13 both `(1 2)` and `(3 4)` ask for (1 2)H13. If you type the `H13` too, you're told to leave it out.
 
 ## Relatives, and the way up
 In an opened subgroup H, `r` shows two lists. Tab changes lists, and Enter opens the selected subgroup.
@@ -79,7 +79,7 @@ Each multiplication table is checked against the laws of a group when it's built
 
 These are only tested:
 - **Reading and writing cycles,** on examples and against a separate plain model.
-- **Refusals.** On small terminals, the reason stays in view however long the cycle or the number is. The search for a cycle's first repeated point is proved, but not the message that names it.
+- **Refusals.** On small terminals, the reason stays in view however long the cycle or the number is. A name that's copied from a quotient's rows into its field is refused as a name, whatever else is wrong. The search for a cycle's first repeated point is proved, but not the message that names it.
 - **The filter on elements, from the keys to the screen.** In random groups, their quotients and quotients of those, tests ask for random permutations, and compare the rows and the line of filters with the model. In S4, they mix it with the other filters, and with text that's refused or cancelled. Which permutation a refusal names is tested on examples.
 - **Pasted lines.** Random permutations, pasted one to a line with every kind of line break, give the same screen as typing them with commas. They do so in both fields when they're cut anywhere and pasted in pieces, or sent as keys with LF between them.
 - **What the screens say.** Tests read the list, the subgroups' pages, their relatives and the cosets off the screen, and compare them with the model. That includes the names of elements and cosets, types such as D4, which subgroup one in a quotient comes from, and that no subgroup could have fewer generators. They visit every subgroup of 14 sample groups, among them Q8, three other dicyclic groups, SL(2,3), SL(2,5) and S5. For the samples of up to 24 elements, they also visit every quotient, and every quotient of those. They visit a few such pages of random groups, made from swaps of six points or from a sample's elements.

@@ -1,6 +1,6 @@
 // The program's state, and what the student can do to it. It knows nothing about the screen.
 import extra/tui { Editor }
-import ./catalog { Catalog }
+import ./catalog { Catalog, has_subgroup_name }
 import ./conjugacy { Conjugate, are_the_conjugates, conjugates }
 import ./cosets { Coset, Side, are_the_cosets, cosets_of }
 import ./filter { Contents, Filter, NotInGroup, Orders }
@@ -64,6 +64,9 @@ pub fn ListPage.submit_contents(edit self, catalog: Catalog) {
   edit draft = @contents_draft else panic("no permutations are being typed")
   contents = Contents.read(draft.typed.text(), catalog) catch e {
     draft.problem = match e {
+      // No text with a name in it can be read, and a quotient's rows invite her to type one.
+      _ if catalog.is_quotient() and has_subgroup_name(draft.typed.text()) =>
+        "Leave out the subgroup's name, and type only the permutation."
       Mistake(mistake) => mistake.message()
       NotInGroup(outsider) => "Not in this group: {outsider.written}."
     }

@@ -161,10 +161,22 @@ pub fn Catalog.element_for(self, permutation: Permutation) -> Element? {
   @stands_for[try @permutations.find_where(known => known.value == permutation)]
 }
 
+pub fn Catalog.is_quotient(self) -> Bool { @depth > 0 }
+
+const name_letters = "HJLMN"  // There's no K, since K4 usually means the Klein group.
+
 // A quotient uses the next letter, so that its subgroups aren't mistaken for its parent's.
 pub fn Catalog.subgroup_name(self, position: Size) -> Text {
-  letters = "HJLMN"  // There's no K, since K4 usually means the Klein group.
-  "{Char(letters[@depth % letters.size])}{position + 1}"
+  "{Char(name_letters[@depth % name_letters.size])}{position + 1}"
+}
+
+// Whether any part of the text looks like a subgroup's name, in any group or quotient.
+pub fn has_subgroup_name(text: Str) -> Bool {
+  for at in 1..text.size {
+    if text[at].is_digit() and name_letters.bytes.has(text[at - 1]) { return true }
+  }
+
+  false
 }
 
 pub fn Catalog.index(self, position: Size) -> Int { @lattice.group.order / @facts[position].order }

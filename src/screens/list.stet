@@ -120,7 +120,7 @@ fn contents_dialog(catalog: Catalog, edit page: ListPage) {
   ui.dialog("contents", "Contains which permutations?", width: :fixed(78), () => {
     edit draft = page.contents_draft else return
     ui.text("Type cycles, with commas between permutations, or nothing for any.")
-    if catalog.element_members is not none { ui.text("Each stands for its coset.") }
+    if catalog.is_quotient() { ui.text("Each stands for its coset.") }
     is_entered = input.show("contents", edit draft.typed, placeholder: "")
     if draft.problem is some(problem) { ui.text(problem, style: ui.theme().error) }
     if is_entered { page.submit_contents(catalog) }

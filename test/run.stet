@@ -36,7 +36,11 @@ fn main() {
   wait_for(terminal, edit screen, "156 subgroups")
   terminal.add("o1\r\r/".bytes)
   wait_for(terminal, edit screen, "G/H156 ≅ S5")
-  terminal.add("e(12345), (25)(34)\r".bytes)
+
+  // These lines have no paste marks, and Alt-Backspace deletes the name that's refused.
+  terminal.add("e(12345)\n(25)(34)H156\r".bytes)
+  wait_for(terminal, edit screen, "Leave out the subgroup's name")
+  terminal.add("\x1b\x7f\r".bytes)
   wait_for(terminal, edit screen, "4 of 156 subgroups")
   terminal.add("\rr".bytes)
   wait_for(terminal, edit screen, "J1 = H1/H156")

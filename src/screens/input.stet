@@ -33,15 +33,22 @@ pub fn show(name: Str, edit editor: tui.Editor, placeholder: Str) -> Bool {
   is_entered
 }
 
-// What a line break means depends on the last character before it that isn't a blank. So the text
-// from there to the cursor is taken out, and pasted again with the rest, all as one step to undo.
+// What a line break means depends on the last character before it that isn't a blank, so a paste is
+// read together with the text from there to the cursor.
 fn insert_pasted(edit editor: tui.Editor, pasted: Str) {
-  editor.end_undo_step()
-  last = max(editor.before_cursor.trim_end().size - 1, 0)
-  lead = editor.replace(last, editor.before_cursor.size, "")
-  cursor = editor.before_cursor.size
-  _ = editor.replace(cursor, cursor, notation.on_one_line(lead + pasted))
-  editor.end_undo_step()
+  blanks_start = editor.before_cursor.trim_end().size
+  last = editor.before_cursor[..blanks_start].last_bytes(1)
+  blanks = editor.before_cursor[blanks_start..]
+  line = notation.on_one_line("{last}{blanks}{pasted}")
+  following = line[last.size..]
+  if following.strip_prefix(blanks) is some(added) {
+    _ = editor.handle_event(:paste(added))
+  } else {
+    // The blanks give way to a comma, in one step to undo.
+    editor.end_undo_step()
+    _ = editor.replace(blanks_start, editor.before_cursor.size, following)
+    editor.end_undo_step()
+  }
 }
 
 // The editor has other keys too, for a history and for text of several lines.

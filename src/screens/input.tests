@@ -74,6 +74,11 @@ test "apart from pasted lines, it acts and looks like the library's field" (
   expect outcome(:ours, keys, columns) == outcome(:library, keys, columns)
 }
 
+test "pastes in a row are undone together, as in the library's field" {
+  keys = [Key.cycle, :pasted, :pasted, :undo, :enter].map(key => key.bytes).join("")
+  expect outcome(:ours, keys, 30) == outcome(:library, keys, 30)
+}
+
 test "among any other keys, an LF acts as a paste of one line break" (
   lines: List<List<Key>>,
   columns: Columns,

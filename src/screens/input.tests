@@ -80,7 +80,7 @@ test "pastes in a row are undone together, as in the library's field" {
 }
 
 test "among any other keys, an LF acts as a paste of one line break" (
-  lines: List<List<Key>>,
+  lines: [[Key; 6]; 4],
   columns: Columns,
 ) {
   typed = lines.map(line => line.map(key => key.bytes).join(""))

@@ -1,8 +1,8 @@
 // The filter on the permutations that a subgroup contains, as the student sees it.
-import ./student { Student, down, end, escape, paste, pasted }
+import ./keys { backspace, clear_field, down, end, escape, paste }
+import ./student { Student }
 
 const s4 = "(1 2), (1 2 3 4)"
-const clear_field = "\x15"  // That's Ctrl-U.
 const dialog = "Contains"
 
 fn Student.ask_for(edit self, typed: Str) { @press("e{clear_field}{typed}\r") }
@@ -102,7 +102,7 @@ test "Enter selects the first row, and Esc keeps the one that was selected" {
 
 test "permutations can be pasted one to a line" {
   var student = Student(s4)
-  student.press("e" + pasted("(3 4)\r\n(1 2)\r\n"))
+  student.press("e" + paste("(3 4)\r\n(1 2)\r\n") + "\r")
   expect student.names() == "H1 H3 H10" and student.shows("e [contains (3 4), (1 2)]")
 }
 
@@ -135,7 +135,7 @@ test "a coset's name is refused with what to leave out, and can be mended" {
   student.press("no4\r\r/")
   student.ask_for("(1 2)H13")
   expect student.field()[1..] == ["(1 2)H13", leave_out_name]
-  student.press("\x7f\x7f\x7f\r")  // Those are Backspace.
+  student.press(backspace.repeat(3) + "\r")
   expect student.names() == "J1 J3"
 }
 
@@ -151,8 +151,8 @@ test "so it is in a further quotient, before any other reason" {
 test "other letters, and a name outside a quotient, are refused as any stray text is" {
   (keys, typed) = each(
     ("e", "(1 2)H13"),
-    ("g\x15", "(1 2)H13"),
-    ("no4\r\r/g\x15", "(1 2)H13"),
+    ("g{clear_field}", "(1 2)H13"),
+    ("no4\r\r/g{clear_field}", "(1 2)H13"),
     ("no4\r\r/e", "(1 2)H 13"),
     ("no4\r\r/e", "(1 2)h13"),
     ("no4\r\r/e", "(1 2)K4"),

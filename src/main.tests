@@ -3,6 +3,7 @@ import sockets { FakeSignals }
 import system { FakeEnv, FakeLog, FakeStdin, FakeStdout }
 import unix { FakeTerminal }
 import extra/tui
+import ./keys { alt, backspace, bare_escape, clear_field, ctrl, down, left }
 
 with Env = FakeEnv.new(),
   Log = FakeLog.new(),
@@ -22,7 +23,7 @@ test "q quits, and the terminal is put back" {
 
 test "Ctrl-C isn't a success" {
   run_as_written()
-  Stdin.after(1s, "\x03")
+  Stdin.after(1s, ctrl('c'))
   expect main() == 130
 }
 
@@ -40,19 +41,17 @@ test "it says so if there's no terminal" {
 
 const s4 = "(1 2), (1 2 3 4)\r"
 const s4_over_h13 = s4 + "no4\r\r/"
-const backspace = "\x7f"
 
-// A terminal sends Alt with a key as Esc and then that key.
-fn alt(key: Str) -> Text { "\x1b{key}" }
+const restore_shell_screen = "\x1b[?1049l"
 
 // What a new run shows after these bursts of keys, which come a second apart. They mustn't quit.
 fn frame_after(bursts: [Text]) -> tui.Frame {
   for at, keys in bursts { Stdin.after(1s * (at + 1), keys) }
-  Stdin.after(1s * (bursts.size + 1), "\x03")
+  Stdin.after(1s * (bursts.size + 1), ctrl('c'))
   Stdout.out = []
   expect main() == 130
 
-  (drawn, _) = Stdout.out.cut_bytes("\x1b[?1049l")  // That puts the shell's screen back.
+  (drawn, _) = Stdout.out.cut_bytes(restore_shell_screen)
   var pane = tui.Pane.new(80, 24, 0)
   _ = pane.push(drawn)
   pane.frame(0)
@@ -68,7 +67,7 @@ test "Alt-Backspace deletes a word in the field, and does nothing on a page" {
 
   opened = "{deleted}4)\r\r" + alt("q") + alt(backspace)
   expect screen_after([opened]).starts_with("G › H1 ")
-  expect screen_after([opened, "\x1b"]).contains("╭ 30 subgroups")
+  expect screen_after([opened, bare_escape]).contains("╭ 30 subgroups")
 }
 
 test "Alt with a letter keeps a quotient's field, its text and the other filters" {
@@ -86,22 +85,22 @@ test "Alt with a letter keeps a quotient's field, its text and the other filters
 table Place         | is_field: Bool | keys: Text {
   first_screen      | true           | two_words
   examples          | false          | "(1 2)\t"
-  new_group         | true           | "{s3}g\x15{two_words}"
+  new_group         | true           | "{s3}g{clear_field}{two_words}"
   orders            | true           | "{s3}o{two_words}"
   contents          | true           | "{s3}e{two_words}"
   quotient_contents | true           | "{s3}o1\r\r/ae{two_words}"
-  list              | false          | "{s3}a\x1b[B"
-  quotient          | false          | "{s3}o1\r\r/a\x1b[B"
-  subgroup          | false          | "{s3}\r\x1b[B"
+  list              | false          | "{s3}a{down}"
+  quotient          | false          | "{s3}o1\r\r/a{down}"
+  subgroup          | false          | "{s3}\r{down}"
   elements          | false          | "{s3}\r\t\t"
   relabeling        | false          | "{s3}o2\r\r\tb"
   cosets            | false          | "{s3}\rc"
-  relatives         | false          | "{s3}\rr\x1b[B"
+  relatives         | false          | "{s3}\rr{down}"
   help              | false          | "{s3}\r?"
 }
 
 const s3 = "(12), (123)\r"
-const two_words = "7 12 34 8" + "\x1b[D".repeat(5)  // Those are Left.
+const two_words = "7 12 34 8" + left.repeat(5)
 
 test "in every field, Alt moves and deletes by words" {
   run_as_written()
@@ -128,6 +127,6 @@ test "otherwise, Alt with a character, Enter or Backspace changes nothing anywhe
 
 test "each Esc goes back by itself, even if it's held down" {
   run_as_written()
-  escapes: List<Text> = each(["\x1b", "\x1b"], ["\x1b\x1b"])
+  escapes: List<Text> = each([bare_escape, bare_escape], [bare_escape.repeat(2)])
   expect screen_after(["{s3}\rc"] + escapes) == screen_after([s3])
 }

@@ -1,7 +1,8 @@
 // What a paste of several lines means. It's set beside what the student would have typed.
 import random
+import ./keys { paste }
 import ./samples { Recipe }
-import ./student { Field, Screen, Student, paste }
+import ./student { Field, Screen, Student }
 
 table Gap | text: Str {
   lf      | "\n"

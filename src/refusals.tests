@@ -1,6 +1,7 @@
 // However much was typed, a refusal's reason is on the screen.
+import ./keys { end, paste }
 import ./samples { cycle }
-import ./student { Field, Student, end, pasted, unspaced }
+import ./student { Field, Student, unspaced }
 
 type Columns = Int where 40 <= it <= 100
 type Length = Int where 0 <= it <= 600
@@ -13,7 +14,7 @@ fn lowest_terminal(columns: Columns) -> (Int, Int) {
 // What she can read after pasting this into the lowest terminal of its width, without the spaces.
 fn refusal(field: Field, typed: Str, columns: Columns) -> Text {
   var student = Student("(1 2)", lowest_terminal(columns))
-  student.press(field.keys + pasted(typed))
+  student.press(field.keys + paste(typed) + "\r")
   student.read().panel(field.title).unspaced()
 }
 
@@ -69,7 +70,7 @@ test "any name from a quotient's rows is refused as a name, whatever else is wro
 
   others: List<Text> = ["", "(1 2), ", ",", "(1 1)", "(0 1), ", "(1 ", "é", cycle(length + 3)]
   (before, after) = (others[choices[0] % others.size], others[choices[1] % others.size])
-  asker.press("{descent}e" + pasted(before + names[choices[2] % names.size] + after))
+  asker.press("{descent}e" + paste(before + names[choices[2] % names.size] + after) + "\r")
   reason = "Leave out the subgroup's name, and type only the permutation."
   expect asker.read().panel("Contains").unspaced().ends_with(unspaced(reason))
 }

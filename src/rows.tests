@@ -1,9 +1,10 @@
 // What the lists' rows show when room is short or a filter is on, and where they lead. These go by
 // the full, unfiltered screens, which tour.tests compares with the model.
 import random
+import ./keys { clear_field, down, end, escape, home, up }
 import ./model { Images }
 import ./samples { Recipe, Sample, polygon }
-import ./student { Row, Screen, Student, down, end, escape, home, unspaced, up }
+import ./student { Row, Screen, Student, unspaced }
 
 // A row may end early in an ellipsis, but not before its name, order and type.
 fn check_row(shown: Str, whole: Row) {
@@ -283,7 +284,7 @@ test "whichever filter keys are pressed, the rows that match are shown and can b
       }
       :contents(cycles, is_entered) => {
         before = (reader.read(), reader.selection())
-        reader.press("e\x15" + cycles.map(cycle => typed_as(cycle)).join(", "))  // That's Ctrl-U.
+        reader.press("e{clear_field}" + cycles.map(cycle => typed_as(cycle)).join(", "))
         if is_entered { reader.press("\r") }
         if is_entered and cycles.all(cycle => is_in_s4(cycle)) {
           contents = cycles.map(cycle => model.read(typed_as(cycle)))

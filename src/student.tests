@@ -2,33 +2,20 @@
 import extra/term_ui as ui
 import extra/tui
 import ./app { App }
+import ./keys { clear_field, down, paste, pause }
 import ./view
 
-pub const up = "\x1b[A"
-pub const down = "\x1b[B"
-pub const end = "\x1b[F"
-pub const home = "\x1b[H"
-pub const escape = "\x1b{pause}"
 const scrollbar = "┃"
-
-// Among keys, this stands for a moment's wait. Without one, Esc and the next key are Alt with it.
-const pause = "⏸"
 
 pub fn send(edit session: ui.Session, keys: Str) {
   for burst in keys.split_text(pause) { session.send_keys(burst) }
 }
 
-// The keys that paste some text, on a terminal that marks pastes.
-pub fn paste(text: Str) -> Text { "\x1b[200~{text}\x1b[201~" }
-
-// The keys that paste some text, and then press Enter.
-pub fn pasted(text: Str) -> Text { paste(text) + "\r" }
-
 // Where permutations are asked for, and the keys that lead there from the first group's list.
-pub table Field   | keys: Str | title: Str {
-  new_group       | "g\x15"   | "Small Group Explorer"
-  filter          | "e"       | "Contains"
-  quotient_filter | "\r/e"    | "Contains"
+pub table Field   | keys: Text       | title: Str {
+  new_group       | "g{clear_field}" | "Small Group Explorer"
+  filter          | "e"              | "Contains"
+  quotient_filter | "\r/e"           | "Contains"
 }
 
 pub type Student { app: App, session: ui.Session, size: (Int, Int) }
@@ -36,7 +23,7 @@ pub type Student { app: App, session: ui.Session, size: (Int, Int) }
 // She starts by pasting her permutations.
 pub fn Student.new(typed: Str, size: (Int, Int) = (80, 24)) -> Student {
   var student = Student { app: App.new(), session: ui.Session.new(size), size }
-  student.press(pasted(typed))
+  student.press(paste(typed) + "\r")
   student
 }
 

@@ -1,8 +1,9 @@
 // Tours a group's screens, and sets all that they say beside the model.
 import random
+import ./keys { down, escape, paste }
 import ./model { Images }
 import ./samples { Recipe, Sample }
-import ./student { Panel, Row, Screen, Student, down, escape, pasted }
+import ./student { Panel, Row, Screen, Student }
 
 // A group as the model has it.
 type Expected {
@@ -304,7 +305,7 @@ test "so does a chain of quotients that's long enough for the letters to start a
 fn check_contents(edit student: Student, group: Expected, list: [Listed], asked: [Images]) {
   typed = asked.map(permutation => model.write(permutation)).join(", ")
   elements = asked.map(permutation => group.stands_for[permutation])
-  student.press("e" + pasted(typed))
+  student.press("e" + paste(typed) + "\r")
   screen = student.read_whole()
   expect screen.lines.any(line => line.ends_with("e [contains {typed}]"))
 

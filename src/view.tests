@@ -1,10 +1,11 @@
 // A Session runs the view with no terminal.
 import extra/tui
 import ./helpers { images }
+import ./keys { backspace, down, end, escape, home, left, page_down, paste, shift_tab, undo }
 import ./model
 import ./notation
 import ./samples { cycle, polygon }
-import ./student { Student, down, end, escape, home, paste, pasted, send }
+import ./student { Student, send }
 
 const s4 = "(1 2), (1 2 3 4)\r"
 
@@ -31,18 +32,18 @@ test "typed permutations lead to their subgroups" {
 test "permutations that are pasted one to a line get commas between them" {
   lines = "(1 2)\n(1 2 3)"
   expect screen_after(paste(lines)).contains("│ > (1 2), (1 2 3) │")
-  screen = screen_after(pasted(lines))
+  screen = screen_after(paste(lines) + "\r")
   expect screen.contains("G ≅ S3, order 6,") and screen.contains("╭ 6 subgroups")
 }
 
 test "a line break beside a comma, or before the first permutation, is a blank" {
-  screen = screen_after(pasted("\r\n(1 2 3),\r\n\r\n(2 3 4) \r\n\r\ne\r\n"))
+  screen = screen_after(paste("\r\n(1 2 3),\r\n\r\n(2 3 4) \r\n\r\ne\r\n") + "\r")
   expect screen.contains("G ≅ A4, order 12, generated by (1 2 3), (2 3 4), e\n")
   expect screen.contains("╭ 10 subgroups")
 }
 
 test "so is a line break inside a cycle" {
-  screen = screen_after(pasted("(1 2\r3 4)\r(1 3)"))
+  screen = screen_after(paste("(1 2\r3 4)\r(1 3)") + "\r")
   expect screen.contains("G ≅ D4, order 8, generated by (1 2 3 4), (1 3)\n")
 }
 
@@ -54,19 +55,19 @@ test "lines that are pasted one at a time get commas too" {
 }
 
 test "pastes with no line break are multiplied" {
-  screen = screen_after(paste("(1 2)") + pasted("(1 2 3 4)"))
+  screen = screen_after(paste("(1 2)") + paste("(1 2 3 4)") + "\r")
   expect screen.contains("G ≅ C3, order 3, generated by (2 3 4)\n")
 }
 
 test "a paste may end inside a cycle, inside a CRLF or before a comma" {
-  screen = screen_after(paste("(1 2\r") + paste("3 4)\r") + paste("\n") + pasted(", (1 3)"))
+  screen = screen_after(paste("(1 2\r") + paste("3 4)\r") + paste("\n") + paste(", (1 3)") + "\r")
   expect screen.contains("G ≅ D4, order 8, generated by (1 2 3 4), (1 3)\n")
 }
 
 test "a line break that starts a paste follows the text before the cursor, and is undone at once" {
-  keys = "(1 2)  , e" + "\x1b[D".repeat(3) + paste(" \n(3 4)")  // Those are Left.
+  keys = "(1 2)  , e" + left.repeat(3) + paste(" \n(3 4)")
   expect screen_after(keys).contains("│ > (1 2), (3 4), e │")
-  expect frame_after("{keys}\x1f").text().contains("> (1 2)  , e ")  // That's Ctrl-_.
+  expect frame_after("{keys}{undo}").text().contains("> (1 2)  , e ")
 }
 
 test "on a terminal that doesn't mark pastes, an LF still separates permutations" {
@@ -80,16 +81,16 @@ test "and it still separates points" {
 }
 
 test "cycles that are side by side on one line are multiplied" {
-  keys = each("(1 2) (1 2 3)\r", pasted("(1 2) (1 2 3)"))
+  keys = each("(1 2) (1 2 3)\r", paste("(1 2) (1 2 3)") + "\r")
   expect screen_after(keys).contains("G ≅ C2, order 2, generated by (2 3)\n")
 }
 
 test "pasted lines go in at the cursor, and can be edited or undone" {
   keys = "(5 6){home}" + paste("(1 2)\n(3 4)")
   expect screen_after("{keys}, ").contains("│ > (1 2), (3 4), (5 6) │")
-  expect screen_after("{keys}\x1f").contains("│ > (5 6) │")  // That's Ctrl-_.
+  expect screen_after("{keys}{undo}").contains("│ > (5 6) │")
 
-  without_comma = keys + "\x1b[D".repeat(6) + "\x7f"  // Those are Left and Backspace.
+  without_comma = keys + left.repeat(6) + backspace
   expect screen_after("{without_comma}\r").contains("generated by (1 2)(3 4)(5 6)\n")
 }
 
@@ -119,14 +120,14 @@ test "a repeated point is named before its cycle, which stays in the field" {
   short = screen_after("(1 2 2 1)\r")
   expect short.contains("│ > (1 2 2 1) │\n│ Point 2 is repeated in the cycle (1 2 2 1). │")
 
-  long = screen_after(pasted(cycle(400).replace(")", " 7)")))
+  long = screen_after(paste(cycle(400).replace(")", " 7)")) + "\r")
   expect long.contains(" 399 400 7) │\n│ Point 7 is repeated in the cycle (1 2 3 ")
 }
 
 test "a very long number doesn't hide why it's refused" {
   digits = "9".repeat(2000)
-  expect screen_after(pasted("(1 {digits})")).contains("can't be a point")
-  expect screen_after(pasted("(1 2), ({digits})")).contains("could be one point or several")
+  expect screen_after(paste("(1 {digits})") + "\r").contains("can't be a point")
+  expect screen_after(paste("(1 2), ({digits})") + "\r").contains("could be one point or several")
 }
 
 test "each example is the group that its title says" {
@@ -214,7 +215,7 @@ test "going back restores the filter, the focus and the selection" {
   )
   before = frame_after(keys)
   expect frame_after("{keys}\r").text() != before.text()
-  after = frame_after("{keys}\r{each(escape, "\x7f")}")
+  after = frame_after("{keys}\r{each(escape, backspace)}")
   expect after.text() == before.text() and ui.highlighted_text(after) == ui.highlighted_text(before)
 }
 
@@ -293,7 +294,7 @@ test "the help explains e, and fits at 80 by 24" {
 }
 
 test "the help scrolls to its end on a short terminal" {
-  keys = each(down.repeat(30), end, "\x1b[6~".repeat(5))  // The last is Page Down.
+  keys = each(down.repeat(30), end, page_down.repeat(5))
   expect not screen_after("{s4}?", size: (80, 10)).contains("isn't recognized")
   expect screen_after("{s4}?{keys}", size: (80, 10)).contains("isn't recognized")
 }
@@ -338,7 +339,7 @@ fn place(edit app: App, edit session: ui.Session) -> (Size, Text?, Text) {
 
 table Move   | keys: Str {
   next       | "\t"
-  previous   | "\x1b[Z"
+  previous   | shift_tab
   lower      | down
   open       | "\r"
   cosets     | "c"
@@ -419,7 +420,7 @@ test "the generators on the screen produce exactly the elements on the screen" {
 
 test "a generator that's longer than the screen hides nothing, and scrolls to its end" {
   swaps = List.filled_by(300, at => "({2 * at + 1} {2 * at + 2})").join("")
-  keys = "\x1b[200~{swaps}\x1b[201~\r\r"  // It's pasted.
+  keys = paste(swaps) + "\r\r"
   expect screen_after(keys).contains("H2 1 C1 e")
 
   scrolled = screen_after("{keys}\t\t" + down.repeat(38))
@@ -433,7 +434,7 @@ fn panel_lines(keys: Str, title: Str) -> List<Text> {
   reader.read().panel(title).indented()
 }
 
-const h29_keys = pasted(polygon(24)) + "o4\r\r"
+const h29_keys = paste(polygon(24)) + "\ro4\r\r"
 
 test "a long generator breaks between cycles, and its second line is indented" {
   expect screen_after(h29_keys).starts_with("G › H29 ")
@@ -458,7 +459,7 @@ test "so it does among the cosets, where only a name's first line starts at the 
 }
 
 test "a cycle that's too long for a line is split between points" {
-  expect panel_lines(pasted(cycle(30)) + "\r", "Generators")[..2] == [
+  expect panel_lines(paste(cycle(30)) + "\r\r", "Generators")[..2] == [
     "generators: (1 2 3 4 5 6 7 8 9 10 11 12 13 14 15 16 17 18 19 20 21 22 23 24",
     "              25 26 27 28 29 30)",
   ]
@@ -466,13 +467,13 @@ test "a cycle that's too long for a line is split between points" {
 
 test "long relabelings leave room for the largest proper subgroups" {
   (corners, number, below) = each((24, 29, [43, 49, 61]), (60, 87, [119, 134, 164]))
-  screen = screen_after(pasted(polygon(corners)) + down.repeat(number - 1) + "\r")
+  screen = screen_after(paste(polygon(corners)) + "\r" + down.repeat(number - 1) + "\r")
   expect screen.contains("╭ 3 largest proper subgroups ") and screen.contains("│H{number} e ")
   for inner in below { expect screen.contains("│H{inner} 2 C2 ") }
 }
 
 test "a relabeling is shown in full where there's room for it" {
-  screen = screen_after(pasted(polygon(24)) + down.repeat(28) + "\r", size: (120, 24))
+  screen = screen_after(paste(polygon(24)) + "\r" + down.repeat(28) + "\r", size: (120, 24))
   expect screen.contains("│H30 (1 2 3 4 5 6 7 8 9 10 11 12 13 14 15 16 17 18 19 20 21 22 23 24) ")
   expect screen.contains("│H43 2 C2 ")
 }
@@ -483,7 +484,7 @@ test "a short terminal still lists the largest proper subgroups and the conjugat
 }
 
 test "there the elements take the lists' place for as long as they have the focus" {
-  (there, back) = each(("\t\t", "\t"), ("\x1b[Z", "\x1b[Z"))
+  (there, back) = each(("\t\t", "\t"), (shift_tab, shift_tab))
   var reader = Student("(1 2), (1 2 3 4)", size: (80, 10))
   for (keys, shown) in [("\r", "│H2 "), (there, "│order 1: "), (back, "│H2 ")] {
     reader.press(keys)
@@ -498,7 +499,7 @@ test "a summary that gives way to the lists is whole while the elements have the
 }
 
 test "b shows a relabeling that's too long for its row" {
-  keys = pasted(polygon(24)) + down.repeat(28) + "\r\t" + down.repeat(4)
+  keys = paste(polygon(24)) + "\r" + down.repeat(28) + "\r\t" + down.repeat(4)
   expect not screen_after(keys).contains("23 24)")
   expect screen_after("{keys}b").contains("23 24)")
   expect screen_after("{keys}b").contains("H30 = gH29g⁻¹")

@@ -1,8 +1,9 @@
 // Where the panels of elements break their lines. These go by a terminal that's too wide to break
 // any element, and tour.tests compares what that shows with the model.
 import random
+import ./keys { down }
 import ./samples { polygon }
-import ./student { Panel, Student, down }
+import ./student { Panel, Student }
 
 const digits = ascii_set("0123456789")
 

@@ -6,6 +6,13 @@ import settings
 import tasks
 import extra/tui
 
+// A script can't import src/keys.tests.
+const backspace = "\x7f"
+const alt_backspace = "\x1b\x7f"
+const clear_field = "\x15"
+
+fn paste(text: Str) -> Text { "\x1b[200~{text}\x1b[201~" }
+
 // Plays the program's output on `screen`, which is a terminal emulator, until that shows `text`.
 fn wait_for(terminal: net.Conn, edit screen: tui.Pane, text: Str) {
   while not screen.frame(0).text().contains(text) {
@@ -29,8 +36,7 @@ fn main() {
   var screen = tui.Pane.new(80, 24, 0)
   wait_for(terminal, edit screen, "Small Group Explorer")
 
-  // This is a paste of two lines, as a terminal marks it.
-  terminal.add("\x1b[200~(12)\r(12345)\x1b[201~".bytes)
+  terminal.add(paste("(12)\r(12345)").bytes)
   wait_for(terminal, edit screen, "> (12), (12345)")
   terminal.add("\r".bytes)
   wait_for(terminal, edit screen, "156 subgroups")
@@ -40,25 +46,24 @@ fn main() {
   // These lines have no paste marks, and Alt-Backspace deletes the name that's refused.
   terminal.add("e(12345)\n(25)(34)H156\r".bytes)
   wait_for(terminal, edit screen, "Leave out the subgroup's name")
-  terminal.add("\x1b\x7f\r".bytes)
+  terminal.add("{alt_backspace}\r".bytes)
   wait_for(terminal, edit screen, "4 of 156 subgroups")
   terminal.add("\rr".bytes)
   wait_for(terminal, edit screen, "J1 = H1/H156")
 
-  // Ctrl-U clears the old permutations.
-  terminal.add("g\x15(1 2), (3 4), (5 6), (7 8), (9 10), (11 12)\r".bytes)
+  terminal.add("g{clear_field}(1 2), (3 4), (5 6), (7 8), (9 10), (11 12)\r".bytes)
   wait_for(terminal, edit screen, "2,825 subgroups")
 
   // A long paste, which asks for the same swap many times.
-  terminal.add("e\x1b[200~{"(1 2)\r".repeat(10_000)}\x1b[201~\r".bytes)
+  terminal.add("e{paste("(1 2)\r".repeat(10_000))}\r".bytes)
   wait_for(terminal, edit screen, "374 of 2,825 subgroups")
   terminal.add("\r".bytes)
   wait_for(terminal, edit screen, "63 largest proper subgroups")
 
   // The trivial subgroup has all the others above it.
-  terminal.add("\x7fxo1\r\rr".bytes)
+  terminal.add("{backspace}xo1\r\rr".bytes)
   wait_for(terminal, edit screen, "63 smallest subgroups above")
-  terminal.add("\x7f/o1\r\rr".bytes)
+  terminal.add("{backspace}/o1\r\rr".bytes)
   wait_for(terminal, edit screen, "J2825 = H2825/H2825")
   terminal.add("q".bytes)
 

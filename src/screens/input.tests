@@ -1,37 +1,39 @@
-import ../student { down, end, home, paste }
+import ../keys {
+  alt, backspace, click, ctrl, delete, down, end, home, left, page_up, paste, right, undo, up,
+}
 
 table Key   | bytes: Text {
   cycle     | "(1 2 3)"
   wide      | "界"
   pasted    | paste("(4\t5\r\n6)")
-  left      | "\x1b[D"
-  right     | "\x1b[C"
-  up        | "\x1b[A"
+  left      | left
+  right     | right
+  up        | up
   lower     | down
   to_start  | home
   to_end    | end
-  delete    | "\x1b[3~"
-  backspace | "\x7f"
+  delete    | delete
+  backspace | backspace
   tab       | "\t"
   enter     | "\r"
-  alt_enter | "\x1b\r"
-  alt_b     | "\x1bb"
-  alt_d     | "\x1bd"
-  alt_f     | "\x1bf"
-  alt_y     | "\x1by"
-  alt_erase | "\x1b\x7f"
-  ctrl_k    | "\x0b"
-  ctrl_n    | "\x0e"
-  ctrl_p    | "\x10"
-  ctrl_r    | "\x12"
-  ctrl_s    | "\x13"
-  ctrl_t    | "\x14"
-  page_up   | "\x1b[5~"
-  ctrl_u    | "\x15"
-  ctrl_w    | "\x17"
-  ctrl_y    | "\x19"
-  undo      | "\x1f"
-  click     | "\x1b[<0;2;1M\x1b[<0;2;1m"
+  alt_enter | alt("\r")
+  alt_b     | alt("b")
+  alt_d     | alt("d")
+  alt_f     | alt("f")
+  alt_y     | alt("y")
+  alt_erase | alt(backspace)
+  ctrl_k    | ctrl('k')
+  ctrl_n    | ctrl('n')
+  ctrl_p    | ctrl('p')
+  ctrl_r    | ctrl('r')
+  ctrl_s    | ctrl('s')
+  ctrl_t    | ctrl('t')
+  page_up   | page_up
+  ctrl_u    | ctrl('u')
+  ctrl_w    | ctrl('w')
+  ctrl_y    | ctrl('y')
+  undo      | undo
+  click     | click(2, 1)
 }
 
 type Widget = ours | library

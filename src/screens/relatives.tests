@@ -1,5 +1,6 @@
 // Walks that a worksheet might ask for. tour.tests compares every page of relatives with the model.
-import ../student { Student, down, end, escape, home }
+import ../keys { down, end, escape, home }
+import ../student { Student }
 
 const s4 = "(1 2), (1 2 3 4)"
 const s5 = "(1 2), (1 2 3 4 5)"

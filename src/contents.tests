@@ -1,17 +1,11 @@
 // The filter on the permutations that a subgroup contains, as the student sees it.
 import ./keys { backspace, clear_field, down, end, escape, paste }
+import ./samples { s4, s5 }
 import ./student { Student }
 
-const s4 = "(1 2), (1 2 3 4)"
 const dialog = "Contains"
 
 fn Student.ask_for(edit self, typed: Str) { @press("e{clear_field}{typed}\r") }
-
-fn Student.shows(edit self, text: Str) -> Bool { @read().lines.any(line => line.contains(text)) }
-
-fn Student.title(edit self) -> Text { @read().panels()[0].title }
-
-fn Student.names(edit self) -> Text { @read().panels()[0].rows().map(row => row["Name"]).join(" ") }
 
 // The field, and then any reason for refusing what's in it.
 fn Student.field(edit self) -> List<Text> { @read().panel(dialog).texts()[1..] }
@@ -46,7 +40,7 @@ test "it combines with the other filters, and x clears it with them" {
 }
 
 test "the text can be added to, and going back keeps the filter and the row" {
-  var student = Student("(1 2), (1 2 3 4 5)")
+  var student = Student(s5)
   student.ask_for("(1 2 3 4 5)")
   expect student.names() == "H1 H2 H11 H32 H80"
   student.press("e, (2 5)(3 4)\r")

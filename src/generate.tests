@@ -2,7 +2,7 @@ import ./combinations { TooLarge }
 import ./helpers { generated, images }
 import ./model
 import ./notation
-import ./samples { Recipe }
+import ./samples { Recipe, cycle }
 
 test "the simplest elements come first, whichever generators were used" {
   made = generated(each("(1 2), (1 2 3)", "(2 3), (1 3), e, (1 3)"))
@@ -13,13 +13,11 @@ test "the simplest elements come first, whichever generators were used" {
 
 expect generated("e").group.order == 1
 
-fn long_cycle(size: Size) -> Text { "(" + List.filled_by(size, at => "{at + 1}").join(" ") + ")" }
-
 test "120 elements are allowed, and 121 aren't" {
   expect generated("(1 2), (1 2 3 4 5)").group.order == 120
-  expect generated(long_cycle(120)).group.order == 120
-  expect generated(long_cycle(121)) fails TooLarge {}
-  expect generated("(1 2), {long_cycle(50)}") fails TooLarge {}
+  expect generated(cycle(120)).group.order == 120
+  expect generated(cycle(121)) fails TooLarge {}
+  expect generated("(1 2), {cycle(50)}") fails TooLarge {}
 }
 
 test "the elements and their products match the model's" (recipe: Recipe) {

@@ -4,6 +4,7 @@ import system { FakeEnv, FakeLog, FakeStdin, FakeStdout }
 import unix { FakeTerminal }
 import extra/tui
 import ./keys { alt, backspace, bare_escape, clear_field, ctrl, down, left }
+import ./samples { s4 }
 
 with Env = FakeEnv.new(),
   Log = FakeLog.new(),
@@ -39,9 +40,6 @@ test "it says so if there's no terminal" {
   expect main() == 1 and Log.lines.any(line => line.contains("can't use the terminal"))
 }
 
-const s4 = "(1 2), (1 2 3 4)\r"
-const s4_over_h13 = s4 + "no4\r\r/"
-
 const restore_shell_screen = "\x1b[?1049l"
 
 // What a new run shows after these bursts of keys, which come a second apart. They mustn't quit.
@@ -72,7 +70,7 @@ test "Alt-Backspace deletes a word in the field, and does nothing on a page" {
 
 test "Alt with a letter keeps a quotient's field, its text and the other filters" {
   run_as_written()
-  (typed, alts) = ("{s4_over_h13}ae(1 2)", alt("b") + alt("f") + alt("x"))
+  (typed, alts) = ("{s4}\rno4\r\r/ae(1 2)", alt("b") + alt("f") + alt("x"))
   expect screen_after([typed, alts]) == screen_after([typed])
 
   list = screen_after([typed, alts, "\r"])
@@ -85,21 +83,21 @@ test "Alt with a letter keeps a quotient's field, its text and the other filters
 table Place         | is_field: Bool | keys: Text {
   first_screen      | true           | two_words
   examples          | false          | "(1 2)\t"
-  new_group         | true           | "{s3}g{clear_field}{two_words}"
-  orders            | true           | "{s3}o{two_words}"
-  contents          | true           | "{s3}e{two_words}"
-  quotient_contents | true           | "{s3}o1\r\r/ae{two_words}"
-  list              | false          | "{s3}a{down}"
-  quotient          | false          | "{s3}o1\r\r/a{down}"
-  subgroup          | false          | "{s3}\r{down}"
-  elements          | false          | "{s3}\r\t\t"
-  relabeling        | false          | "{s3}o2\r\r\tb"
-  cosets            | false          | "{s3}\rc"
-  relatives         | false          | "{s3}\rr{down}"
-  help              | false          | "{s3}\r?"
+  new_group         | true           | "{s3}\rg{clear_field}{two_words}"
+  orders            | true           | "{s3}\ro{two_words}"
+  contents          | true           | "{s3}\re{two_words}"
+  quotient_contents | true           | "{s3}\ro1\r\r/ae{two_words}"
+  list              | false          | "{s3}\ra{down}"
+  quotient          | false          | "{s3}\ro1\r\r/a{down}"
+  subgroup          | false          | "{s3}\r\r{down}"
+  elements          | false          | "{s3}\r\r\t\t"
+  relabeling        | false          | "{s3}\ro2\r\r\tb"
+  cosets            | false          | "{s3}\r\rc"
+  relatives         | false          | "{s3}\r\rr{down}"
+  help              | false          | "{s3}\r\r?"
 }
 
-const s3 = "(12), (123)\r"
+const s3 = "(12), (123)"
 const two_words = "7 12 34 8" + left.repeat(5)
 
 test "in every field, Alt moves and deletes by words" {
@@ -128,5 +126,5 @@ test "otherwise, Alt with a character, Enter or Backspace changes nothing anywhe
 test "each Esc goes back by itself, even if it's held down" {
   run_as_written()
   escapes: List<Text> = each([bare_escape, bare_escape], [bare_escape.repeat(2)])
-  expect screen_after(["{s3}\rc"] + escapes) == screen_after([s3])
+  expect screen_after(["{s3}\r\rc"] + escapes) == screen_after(["{s3}\r"])
 }

@@ -2,18 +2,14 @@
 import ./keys { end, paste }
 import ./samples { cycle }
 import ./student { Field, Student, unspaced }
+import ./terminals { Columns }
 
-type Columns = Int where 40 <= it <= 100
 type Length = Int where 0 <= it <= 600
 type FewPoints = Int where 1 <= it <= 6
 
-fn lowest_terminal(columns: Columns) -> (Int, Int) {
-  (columns, if columns < 80 { 12 } else { 10 })
-}
-
 // What she can read after pasting this into the lowest terminal of its width, without the spaces.
 fn refusal(field: Field, typed: Str, columns: Columns) -> Text {
-  var student = Student("(1 2)", lowest_terminal(columns))
+  var student = Student("(1 2)", terminals.lowest(columns))
   student.press(field.keys + paste(typed) + "\r")
   student.read().panel(field.title).unspaced()
 }
@@ -64,7 +60,7 @@ test "any name from a quotient's rows is refused as a name, whatever else is wro
 ) {
   // Six quotients use every letter, and then the first again.
   descent = "{end}\r/".repeat(each(1..=6))
-  var reader = Student("(1 2)"), asker = Student("(1 2)", lowest_terminal(columns))
+  var reader = Student("(1 2)"), asker = Student("(1 2)", terminals.lowest(columns))
   reader.press(descent)
   names = reader.read_whole().panels()[0].rows().flat_map(row => [row["Name"], row["Generators"]])
 

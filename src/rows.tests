@@ -3,8 +3,9 @@
 import random
 import ./keys { clear_field, down, end, escape, home, up }
 import ./model { Images }
-import ./samples { Recipe, Sample, polygon }
+import ./samples { Recipe, polygon, s4, s5 }
 import ./student { Row, Screen, Student, unspaced }
+import ./terminals { Columns, Rows }
 
 // A row may end early in an ellipsis, but not before its name, order and type.
 fn check_row(shown: Str, whole: Row) {
@@ -78,13 +79,6 @@ test "so can those with the longest type, which is C6×C2×C2×C2×C2's C2×C2×
   check_subgroups("(1 2), (3 4), (5 6), (7 8), (9 10)(11 12 13)", [1])
 }
 
-type Columns = Int where 40 <= it <= 100
-type Rows = Int where 10 <= it <= 26
-
-fn supported(columns: Columns, rows: Rows) -> (Int, Int) {
-  (columns, if columns < 80 { max(rows, 12) } else { rows })
-}
-
 // Each row comes into view as it's selected.
 fn check_selections(edit cramped: Student, rows: [Row]) {
   for row in rows {
@@ -100,7 +94,7 @@ test "from 40 by 12 or 80 by 10 up, every row and element can be brought into vi
   seed: u32,
 ) {
   set_time_limit(120s)
-  size = each((40, 12), (80, 10), supported(columns, rows))
+  size = each(terminals.smallest + [terminals.supported(columns, rows)])
   var cramped = Student(recipe.typed(), size), roomy = Student(recipe.typed())
   var rng = random.new(seed)
   list = roomy.read_whole().panels()[0].rows()
@@ -174,14 +168,14 @@ test "so can each relative's role and name, and each yes or no, in quotients too
   check_relatives(
     recipe.typed(),
     keys,
-    each((40, 12), (80, 10), (80, 24), supported(columns, rows)),
+    each(terminals.smallest + [(80, 24), terminals.supported(columns, rows)]),
   )
 }
 
 test "so they can beside the longest type" {
   set_time_limit(120s)
   six_swaps = "(1 2), (3 4), (5 6), (7 8), (9 10), (11 12)"
-  check_relatives(six_swaps, "{down}\r", each((40, 12), (80, 10), (80, 24)))
+  check_relatives(six_swaps, "{down}\r", each(terminals.smallest + [(80, 24)]))
 }
 
 test "so they can at each height where the lists go from taking turns to sharing" {
@@ -191,7 +185,7 @@ test "so they can at each height where the lists go from taking turns to sharing
 test "so can the lists of a subgroup whose summary and hints take the most rows" {
   // That's a Sylow 2-subgroup of S3, after this many quotients by the trivial subgroup.
   keys = "{end}\r/".repeat(each(0..=14)) + "{down}{down}\r"
-  check_relatives("(1 2), (1 2 3)", keys, each((40, 12), (80, 10)))
+  check_relatives("(1 2), (1 2 3)", keys, each(terminals.smallest))
 }
 
 type Copies = Int where 1 <= it <= 40
@@ -227,7 +221,8 @@ test "whatever a row cuts short can be read in full" (
   rows: Rows,
 ) {
   set_time_limit(120s)
-  var cramped = Student(long_s4(copies), supported(columns, rows)), roomy = Student(long_s4(copies))
+  var cramped = Student(long_s4(copies), terminals.supported(columns, rows))
+  var roomy = Student(long_s4(copies))
   keys = down.repeat(position) + "\r"
   cramped.press(keys)
   roomy.press(keys)
@@ -265,7 +260,7 @@ type Steps = List<Step> where it.size <= 8
 test "whichever filter keys are pressed, the rows that match are shown and can be opened" (
   steps: Steps,
 ) {
-  var reader = Student(Sample.s4.typed), presses = List<Label>(), least = 1, most = 24
+  var reader = Student(s4), presses = List<Label>(), least = 1, most = 24
   var contents = List<Images>()
   all = reader.read_whole().panels()[0].rows()
   for step in steps {
@@ -334,7 +329,7 @@ fn has_wanted_labels(row: Row, presses: [Label]) -> Bool {
 test "every row can be brought into view while the filters take the most room" {
   // In a quotient, the hints offer a way back too.
   keys = "{end}\r/nnaaccmmsso10-{Int.max_value()}\r" + each("", "e{"(1 2)(3 4), ".repeat(9)}e\r")
-  var cramped = Student(Sample.s5.typed, each((40, 12), (80, 10))), roomy = Student(Sample.s5.typed)
+  var cramped = Student(s5, each(terminals.smallest)), roomy = Student(s5)
   cramped.press(keys)
   roomy.press(keys)
   rows = roomy.read_whole().panels()[0].rows()
@@ -350,7 +345,7 @@ test "the filter's permutations stay on one row, and are cut short only if they'
   rows: Rows,
 ) {
   typed = "(1 2), ".repeat(repeats) + "e"
-  var reader = Student("(1 2)", supported(columns, rows))
+  var reader = Student("(1 2)", terminals.supported(columns, rows))
   reader.press("e{typed}\r")
   whole = "e [contains {typed}]"
   expected = if whole.size <= columns { whole } else { "{whole[..columns - 2]}…]" }

@@ -2,20 +2,23 @@
 import random
 import ./model { Images }
 
+pub const s4 = "(1 2), (1 2 3 4)"
+pub const s5 = "(1 2), (1 2 3 4 5)"
+
 pub table Sample | order: Int | typed: Str {
   trivial        | 1          | "e"
   q8             | 8          | "(1 2 3 4)(5 6 7 8), (1 5 3 7)(2 8 4 6)"
   c6_c2          | 12         | "(1 2)(3 4 5), (9 11)"
   dic3           | 12         | "(1 2 3), (1 2)(4 5 6 7)"
   f20            | 20         | "(1 2 3 4 5), (2 3 5 4)"
-  s4             | 24         | "(1 2), (1 2 3 4)"
+  s4             | 24         | s4
   sl23           | 24         | "(1 4 7)(2 8 5), (3 4 5)(6 8 7)"
   dic6           | 24         | "(1 2 3 4)(5 6 7 8)(9 10 11), (1 5 3 7)(2 8 4 6)(9 10)"
   heisenberg     | 27         | "(1 4 7)(2 5 8)(3 6 9), (4 5 6)(7 9 8)"
   f42            | 42         | "(1 2 3 4 5 6 7), (1 3 2 6 4 5)"
   gl23           | 48         | "(1 4 7)(2 8 5), (1 3)(2 6)(5 7)"
   dic15          | 60         | "(1 2 3)(4 5 6 7 8), (2 3)(5 8)(6 7)(9 10 11 12)"
-  s5             | 120        | "(1 2), (1 2 3 4 5)"
+  s5             | 120        | s5
   sl25           | 120        | sl25_generators
 }
 

@@ -29,11 +29,32 @@ pub fn Student.new(typed: Str, size: (Int, Int) = (80, 24)) -> Student {
 
 pub fn Student.press(edit self, keys: Str) { send(edit @session, keys) }
 
+// The same student, once she has pressed these keys.
+pub fn Student.after(take self, keys: Str) -> Student {
+  @press(keys)
+  self
+}
+
 fn Student.look(edit self) -> tui.Frame {
   @session.render((edit provider) => with ui.View = edit provider { view.show(edit @app) })
 }
 
 pub fn Student.read(edit self) -> Screen { Screen(@look().text()) }
+
+// Whether a line has this text, spaced just so.
+pub fn Student.shows(edit self, text: Str) -> Bool {
+  @read().lines.any(line => line.contains(text))
+}
+
+pub fn Student.trail(edit self) -> Text { @read().lines[0].trim_suffix("? help").trim() }
+
+// The title of the first panel.
+pub fn Student.title(edit self) -> Text { @read().panels()[0].title }
+
+// The names in the first panel's rows.
+pub fn Student.names(edit self) -> Text {
+  @read().panels()[0].rows().map(row => row["Name"]).join(" ")
+}
 
 // The row that's selected, with one space between its words.
 pub fn Student.selected_row(edit self) -> Text {

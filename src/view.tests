@@ -6,6 +6,7 @@ import ./model
 import ./notation
 import ./samples { cycle, polygon }
 import ./student { Student, send }
+import ./terminals
 
 const s4 = "(1 2), (1 2 3 4)\r"
 
@@ -375,8 +376,6 @@ test "however a page is left, Esc comes back to the same panel and row" (
   }
 }
 
-fn trail_of(edit reader: Student) -> Text { reader.read().lines[0].trim_suffix("? help").trim() }
-
 // With fewer columns, the hint about help leaves the trail none.
 type TrailColumns = Int where 9 <= it <= 60
 
@@ -393,13 +392,13 @@ test "on any walk, the trail is whole, or it says that it's cut and keeps all th
     roomy.press(keys)
 
     // All the ways that the trail may be written, from the best to the worst.
-    whole = trail_of(edit roomy)
+    whole = roomy.trail()
     steps = whole.split_text(" › ").list()
     last = steps[steps.size - 1]
     allowed = [whole]
       + List.filled_by(steps.size - 1, dropped => "… › " + steps[dropped + 1..].join(" › "))
       + List.filled_by(last.size + 1, dropped => "…{last[dropped..]}")
-    expect allowed.first_where(text => text.char_count() <= room) == trail_of(edit cramped)
+    expect allowed.first_where(text => text.char_count() <= room) == cramped.trail()
   }
 }
 
@@ -479,7 +478,7 @@ test "a relabeling is shown in full where there's room for it" {
 }
 
 test "a short terminal still lists the largest proper subgroups and the conjugates" {
-  screen = screen_after("{s4}o8\r\r", size: each((40, 12), (80, 10)))
+  screen = screen_after("{s4}o8\r\r", size: each(terminals.smallest))
   expect screen.contains("│H10 4 ") and screen.contains("│H3 e ")
 }
 

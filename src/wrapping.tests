@@ -4,6 +4,7 @@ import random
 import ./keys { down }
 import ./samples { polygon }
 import ./student { Panel, Student }
+import ./terminals { Columns }
 
 const digits = ascii_set("0123456789")
 
@@ -79,7 +80,6 @@ fn check_panel(cramped: Panel, roomy: Panel) {
 type Corners = Int where 3 <= it <= 8
 type Zeros = Int where 0 <= it <= 18
 type Quotients = Int where 0 <= it <= 2
-type Columns = Int where 40 <= it <= 100
 
 // A polygon's symmetries, with some zeros after the number of each corner.
 fn spread_out(corners: Corners, zeros: Zeros) -> Text {
@@ -106,7 +106,7 @@ test "all of each element comes into view, in order, broken only where it has to
 ) {
   set_time_limit(120s)
   typed = spread_out(corners, zeros)
-  var cramped = Student(typed, (columns, if columns < 80 { 12 } else { 10 }))
+  var cramped = Student(typed, terminals.lowest(columns))
   var roomy = Student(typed, (800, 40)), rng = random.new(seed)
   for _ in 0..quotients {
     press_both(edit cramped, edit roomy, "n")

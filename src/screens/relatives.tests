@@ -1,27 +1,11 @@
 // Walks that a worksheet might ask for. tour.tests compares every page of relatives with the model.
 import ../keys { down, end, escape, home }
+import ../samples { s4, s5 }
 import ../student { Student }
-
-const s4 = "(1 2), (1 2 3 4)"
-const s5 = "(1 2), (1 2 3 4 5)"
+import ../terminals
 
 // The keys that open a subgroup from an unfiltered list, by the number in its name.
 fn open(number: Int) -> Text { home + down.repeat(number - 1) + "\r" }
-
-fn after(typed: Str, keys: Str, size: (Int, Int) = (80, 24)) -> Student {
-  var reader = Student(typed, size)
-  reader.press(keys)
-  reader
-}
-
-fn Student.trail(edit self) -> Text { @read().lines[0].trim_suffix("? help").trim() }
-
-fn Student.shows(edit self, text: Str) -> Bool { @read().lines.any(line => line.contains(text)) }
-
-// The names in a panel's rows.
-fn Student.names(edit self, panel: Size = 0) -> Text {
-  @read().panels()[panel].rows().map(row => row["Name"]).join(" ")
-}
 
 // The names of the subgroups above, each with its yes or no.
 fn Student.above(edit self) -> List<Text> {
@@ -31,7 +15,7 @@ fn Student.above(edit self) -> List<Text> {
 }
 
 test "r shows the relatives of S4's (1 2 3), and the two subgroups above it" {
-  var reader = after(s4, open(17))
+  var reader = Student(s4).after(open(17))
   expect reader.shows("generators: (1 2 3) ") and reader.shows("r relatives")
 
   reader.press("r")
@@ -43,7 +27,7 @@ test "r shows the relatives of S4's (1 2 3), and the two subgroups above it" {
 }
 
 test "being normal in each subgroup above doesn't make a subgroup normal" {
-  var reader = after(s4, open(27))
+  var reader = Student(s4).after(open(27))
   page = reader.read()
   expect reader.shows("generators: (1 2)(3 4) ") and reader.shows("(not normal")
 
@@ -56,7 +40,7 @@ test "being normal in each subgroup above doesn't make a subgroup normal" {
 }
 
 test "S4's derived series can be followed down, and back" {
-  var reader = after(s4, "\rr")
+  var reader = Student(s4).after("\rr")
   expect reader.names() == "H1 H30 H30 H2 H1 H1"
   expect reader.shows("Nothing is above") and reader.above().is_empty()
 
@@ -74,7 +58,7 @@ test "S4's derived series can be followed down, and back" {
 }
 
 test "a filter hides no relative, and is still set on going back" {
-  var reader = after(s4, "o8\r\rr")
+  var reader = Student(s4).after("o8\r\rr")
   expect reader.names() == "H3 H27 H27 H27 H13 H1" and reader.above() == ["H1 no"]
 
   reader.press(escape + escape)
@@ -82,7 +66,7 @@ test "a filter hides no relative, and is still set on going back" {
 }
 
 test "the normalizer of S5's (1 2 3 4 5) is F20, and only a D5 is above it" {
-  var reader = after(s5, open(80))
+  var reader = Student(s5).after(open(80))
   expect reader.shows("generators: (1 2 3 4 5) ")
 
   reader.press("r")
@@ -92,7 +76,7 @@ test "the normalizer of S5's (1 2 3 4 5) is F20, and only a D5 is above it" {
 }
 
 test "at 40 by 12, the last of the 41 subgroups above S5's trivial one can be read and opened" {
-  var reader = after(s5, open(156) + "r\t", size: (40, 12))
+  var reader = Student(s5, size: (40, 12)).after(open(156) + "r\t")
   expect reader.shows("╭ 41 smallest subgroups above ") and reader.selection() == "H80"
 
   reader.press(end)
@@ -107,12 +91,12 @@ test "at 40 by 12, the last of the 41 subgroups above S5's trivial one can be re
 }
 
 test "on the smallest terminals too, the page says that nothing is above the whole group" {
-  var reader = after(s4, "\rr\t", size: each((40, 12), (80, 10)))
+  var reader = Student(s4, size: each(terminals.smallest)).after("\rr\t")
   expect reader.shows("Nothing is above the whole group.")
 }
 
 test "in D4 over its center, the relatives are the quotient's, and J2 comes from H2" {
-  var reader = after("(1 2 3 4), (1 3)", "\rr")
+  var reader = Student("(1 2 3 4), (1 3)").after("\rr")
   expect reader.names() == "H1 H8 H8 H8 H1 H1"
 
   reader.press("{down}{down}\r/{open(2)}r")
@@ -122,7 +106,7 @@ test "in D4 over its center, the relatives are the quotient's, and J2 comes from
 }
 
 test "in a quotient of a quotient, a subgroup's source goes back one step" {
-  var reader = after(s4, "{open(13)}/{open(3)}r")
+  var reader = Student(s4).after("{open(13)}/{open(3)}r")
   expect reader.names() == "J3 J3 J3 J6 J6 J1" and reader.above() == ["J1 no"]
   expect reader.shows("J3 = H3/H13 ")
 
@@ -131,7 +115,7 @@ test "in a quotient of a quotient, a subgroup's source goes back one step" {
 }
 
 test "the trivial group is all of its own relatives, and Enter opens it" {
-  var reader = after("e", "\rr")
+  var reader = Student("e").after("\rr")
   expect reader.names() == "H1 H1 H1 H1 H1 H1" and reader.shows("Nothing is above")
 
   reader.press("\t\r")  // There's nothing to open in that list.
@@ -151,7 +135,7 @@ test "the selected role is explained while its list has the focus" {
     (5, "The normal closure is the smallest normal subgroup that contains H17."),
   )
 
-  var reader = after(s4, open(17) + "r" + down.repeat(row))
+  var reader = Student(s4).after(open(17) + "r" + down.repeat(row))
   expect reader.shows(sentence)
   reader.press("\t")
   expect not reader.shows("The ") and reader.shows("says whether H17 is normal in that subgroup")
@@ -159,14 +143,14 @@ test "the selected role is explained while its list has the focus" {
 
 test "r does nothing on the list, the cosets or the relatives, or in a dialog" {
   keys = each("", "\rc", "\rr", "\r?", "o8\r\r\tb")
-  expect after(s4, "{keys}r").read() == after(s4, keys).read()
+  expect Student(s4).after("{keys}r").read() == Student(s4).after(keys).read()
 }
 
 test "only an opened subgroup's keys open its cosets and its quotient" {
-  expect after(s4, "\rrc/").read() == after(s4, "\rr").read()
+  expect Student(s4).after("\rrc/").read() == Student(s4).after("\rr").read()
 }
 
 test "at 80 columns, an opened subgroup's hints keep each key beside its meaning" {
-  lines = after(s4, open(each(1, 3, 30)) + "\t".repeat(each(0..3))).read().lines
+  lines = Student(s4).after(open(each(1, 3, 30)) + "\t".repeat(each(0..3))).read().lines
   expect lines[23].ends_with("q quit") and lines[22..].any(line => line.contains("r relatives"))
 }

@@ -43,7 +43,7 @@ test "it says so if there's no terminal" {
 const restore_shell_screen = "\x1b[?1049l"
 
 // What a new run shows after these bursts of keys, which come a second apart. They mustn't quit.
-fn frame_after(bursts: [Text]) -> tui.Frame {
+fn frame_from_main(bursts: [Text]) -> tui.Frame {
   for at, keys in bursts { Stdin.after(1s * (at + 1), keys) }
   Stdin.after(1s * (bursts.size + 1), ctrl('c'))
   Stdout.out = []
@@ -55,25 +55,25 @@ fn frame_after(bursts: [Text]) -> tui.Frame {
   pane.frame(0)
 }
 
-fn screen_after(bursts: [Text]) -> Text { frame_after(bursts).text() }
+fn text_from_main(bursts: [Text]) -> Text { frame_from_main(bursts).text() }
 
 test "Alt-Backspace deletes a word in the field, and does nothing on a page" {
   run_as_written()
   deleted = "(1 2), (1 2 3 45" + alt(backspace)
-  expect screen_after([deleted]).contains("│ > (1 2), (1 2 3  ")
-  expect screen_after([deleted, "4)\r"]).contains("G ≅ S4")
+  expect text_from_main([deleted]).contains("│ > (1 2), (1 2 3  ")
+  expect text_from_main([deleted, "4)\r"]).contains("G ≅ S4")
 
   opened = "{deleted}4)\r\r" + alt("q") + alt(backspace)
-  expect screen_after([opened]).starts_with("G › H1 ")
-  expect screen_after([opened, bare_escape]).contains("╭ 30 subgroups")
+  expect text_from_main([opened]).starts_with("G › H1 ")
+  expect text_from_main([opened, bare_escape]).contains("╭ 30 subgroups")
 }
 
 test "Alt with a letter keeps a quotient's field, its text and the other filters" {
   run_as_written()
   (typed, alts) = ("{s4}\rno4\r\r/ae(1 2)", alt("b") + alt("f") + alt("x"))
-  expect screen_after([typed, alts]) == screen_after([typed])
+  expect text_from_main([typed, alts]) == text_from_main([typed])
 
-  list = screen_after([typed, alts, "\r"])
+  list = text_from_main([typed, alts, "\r"])
   expect list.contains("G/H13 ≅ S3") and list.contains("[abelian]")
   expect list.contains("╭ 1 of 6 subgroups") and list.contains("│J3 ")
 }
@@ -107,18 +107,18 @@ test "in every field, Alt moves and deletes by words" {
   // A typed | shows where the cursor is.
   (key, text) =
     each(("b", "7 |12 34 8"), ("f", "7 12 34| 8"), (backspace, "7 | 34 8"), ("d", "7 12| 8"))
-  expect screen_after([place.keys, alt(key), "|"]).contains(" {text}  ")
+  expect text_from_main([place.keys, alt(key), "|"]).contains(" {text}  ")
 }
 
 test "otherwise, Alt with a character, Enter or Backspace changes nothing anywhere" {
   set_time_limit(120s)
   run_as_written()
   place = each(Place.all)
-  before = frame_after([place.keys])
+  before = frame_from_main([place.keys])
   letters = "abcdefghijklmnopqrstuvwxyz"
   for key in "{letters}{letters.upper_ascii()}é0123456789(),?/\r{backspace}".chars {
     if place.is_field and "bdf{backspace}".chars.has(key) { continue }
-    after = frame_after([place.keys, alt("{key}")])
+    after = frame_from_main([place.keys, alt("{key}")])
     expect after.runs() == before.runs() and after.cursor == before.cursor
   }
 }
@@ -126,5 +126,5 @@ test "otherwise, Alt with a character, Enter or Backspace changes nothing anywhe
 test "each Esc goes back by itself, even if it's held down" {
   run_as_written()
   escapes: List<Text> = each([bare_escape, bare_escape], [bare_escape.repeat(2)])
-  expect screen_after(["{s3}\r\rc"] + escapes) == screen_after(["{s3}\r"])
+  expect text_from_main(["{s3}\r\rc"] + escapes) == text_from_main(["{s3}\r"])
 }

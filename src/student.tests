@@ -7,10 +7,6 @@ import ./view
 
 const scrollbar = "┃"
 
-pub fn send(edit session: ui.Session, keys: Str) {
-  for burst in keys.split_text(pause) { session.send_keys(burst) }
-}
-
 // Where permutations are asked for, and the keys that lead there from the first group's list.
 pub table Field   | keys: Text       | title: Str {
   new_group       | "g{clear_field}" | "Small Group Explorer"
@@ -18,16 +14,22 @@ pub table Field   | keys: Text       | title: Str {
   quotient_filter | "\r/e"           | "Contains"
 }
 
-pub type Student { app: App, session: ui.Session, size: (Int, Int) }
+// Only the random walks go behind the screen, to the app and the session.
+pub type Student { pub readonly app: App, pub session: ui.Session, size: (Int, Int) }
+
+// She's on the first screen, and has typed nothing.
+pub fn Student.at_start(size: (Int, Int) = (80, 24)) -> Student {
+  Student { app: App.new(), session: ui.Session.new(size), size }
+}
 
 // She starts by pasting her permutations.
 pub fn Student.new(typed: Str, size: (Int, Int) = (80, 24)) -> Student {
-  var student = Student { app: App.new(), session: ui.Session.new(size), size }
-  student.press(paste(typed) + "\r")
-  student
+  Student.at_start(size).after(paste(typed) + "\r")
 }
 
-pub fn Student.press(edit self, keys: Str) { send(edit @session, keys) }
+pub fn Student.press(edit self, keys: Str) {
+  for burst in keys.split_text(pause) { @session.send_keys(burst) }
+}
 
 // The same student, once she has pressed these keys.
 pub fn Student.after(take self, keys: Str) -> Student {
@@ -35,11 +37,16 @@ pub fn Student.after(take self, keys: Str) -> Student {
   self
 }
 
-fn Student.look(edit self) -> tui.Frame {
+pub fn Student.look(edit self) -> tui.Frame {
   @session.render((edit provider) => with ui.View = edit provider { view.show(edit @app) })
 }
 
 pub fn Student.read(edit self) -> Screen { Screen(@look().text()) }
+
+// The whole screen, with one space between the words of a row.
+pub fn Student.text(edit self) -> Text {
+  @look().text().lines().map(line => line.words().list().join(" ")).join("\n")
+}
 
 // Whether a line has this text, spaced just so.
 pub fn Student.shows(edit self, text: Str) -> Bool {

@@ -1,28 +1,13 @@
-// A Session runs the view with no terminal.
-import extra/tui
 import ./helpers { images }
 import ./keys { backspace, down, end, escape, home, left, page_down, paste, shift_tab, undo }
 import ./model
 import ./notation
-import ./samples { cycle, polygon }
-import ./student { Student, send }
+import ./samples { cycle, polygon, s4, s5 }
+import ./student { Student }
 import ./terminals
 
-const s4 = "(1 2), (1 2 3 4)\r"
-
-fn frame_after(keys: Str, size: (Int, Int) = (80, 24)) -> tui.Frame {
-  var app = App.new(), session = ui.Session.new(size)
-  send(edit session, keys)
-  session.render((edit provider) => with ui.View = edit provider { show(edit app) })
-}
-
-// The text on the screen after these keys are typed, with one space between the words of a row.
-fn screen_after(keys: Str, size: (Int, Int) = (80, 24)) -> Text {
-  frame_after(keys, size).text().lines().map(line => line.words().list().join(" ")).join("\n")
-}
-
 test "typed permutations lead to their subgroups" {
-  screen = screen_after("(12), (123)\r")
+  screen = Student.at_start().after("(12), (123)\r").text()
   expect screen.contains("G ≅ S3, order 6, generated by (1 2), (1 2 3)")
   expect screen.contains("6 subgroups")
   expect screen.contains("H2 3 C3 normal abelian cyclic maximal Sylow (1 2 3)")
@@ -32,77 +17,80 @@ test "typed permutations lead to their subgroups" {
 
 test "permutations that are pasted one to a line get commas between them" {
   lines = "(1 2)\n(1 2 3)"
-  expect screen_after(paste(lines)).contains("│ > (1 2), (1 2 3) │")
-  screen = screen_after(paste(lines) + "\r")
+  expect Student.at_start().after(paste(lines)).text().contains("│ > (1 2), (1 2 3) │")
+  screen = Student(lines).text()
   expect screen.contains("G ≅ S3, order 6,") and screen.contains("╭ 6 subgroups")
 }
 
 test "a line break beside a comma, or before the first permutation, is a blank" {
-  screen = screen_after(paste("\r\n(1 2 3),\r\n\r\n(2 3 4) \r\n\r\ne\r\n") + "\r")
+  screen = Student("\r\n(1 2 3),\r\n\r\n(2 3 4) \r\n\r\ne\r\n").text()
   expect screen.contains("G ≅ A4, order 12, generated by (1 2 3), (2 3 4), e\n")
   expect screen.contains("╭ 10 subgroups")
 }
 
 test "so is a line break inside a cycle" {
-  screen = screen_after(paste("(1 2\r3 4)\r(1 3)") + "\r")
+  screen = Student("(1 2\r3 4)\r(1 3)").text()
   expect screen.contains("G ≅ D4, order 8, generated by (1 2 3 4), (1 3)\n")
 }
 
 test "lines that are pasted one at a time get commas too" {
   keys = paste("(1 2)\n") + paste("(1 2 3 4)\r\n")
-  expect screen_after(keys).contains("│ > (1 2), (1 2 3 4), │")
-  screen = screen_after("{keys}\r")
+  expect Student.at_start().after(keys).text().contains("│ > (1 2), (1 2 3 4), │")
+  screen = Student.at_start().after("{keys}\r").text()
   expect screen.contains("G ≅ S4, order 24,") and screen.contains("╭ 30 subgroups")
 }
 
 test "pastes with no line break are multiplied" {
-  screen = screen_after(paste("(1 2)") + paste("(1 2 3 4)") + "\r")
+  screen = Student.at_start().after(paste("(1 2)") + paste("(1 2 3 4)") + "\r").text()
   expect screen.contains("G ≅ C3, order 3, generated by (2 3 4)\n")
 }
 
 test "a paste may end inside a cycle, inside a CRLF or before a comma" {
-  screen = screen_after(paste("(1 2\r") + paste("3 4)\r") + paste("\n") + paste(", (1 3)") + "\r")
+  keys = paste("(1 2\r") + paste("3 4)\r") + paste("\n") + paste(", (1 3)")
+  screen = Student.at_start().after("{keys}\r").text()
   expect screen.contains("G ≅ D4, order 8, generated by (1 2 3 4), (1 3)\n")
 }
 
 test "a line break that starts a paste follows the text before the cursor, and is undone at once" {
   keys = "(1 2)  , e" + left.repeat(3) + paste(" \n(3 4)")
-  expect screen_after(keys).contains("│ > (1 2), (3 4), e │")
-  expect frame_after("{keys}{undo}").text().contains("> (1 2)  , e ")
+  expect Student.at_start().after(keys).text().contains("│ > (1 2), (3 4), e │")
+  expect Student.at_start().after("{keys}{undo}").shows("> (1 2)  , e ")
 }
 
 test "on a terminal that doesn't mark pastes, an LF still separates permutations" {
-  expect screen_after("(1 2)\n(1 2 3 4)\n\r").contains("G ≅ S4, order 24,")
-  expect screen_after("{s4}e(1 2)\n(3 4)\n\r").contains("e [contains (1 2), (3 4)]")
+  expect Student.at_start().after("(1 2)\n(1 2 3 4)\n\r").text().contains("G ≅ S4, order 24,")
+  expect Student(s4).after("e(1 2)\n(3 4)\n\r").text().contains("e [contains (1 2), (3 4)]")
 }
 
 test "and it still separates points" {
-  expect screen_after("(1 2\n3 4)").contains("│ > (1 2 3 4) │")
-  expect screen_after("(1 2\n3 4)\r").contains("G ≅ C4, order 4,")
+  expect Student.at_start().after("(1 2\n3 4)").text().contains("│ > (1 2 3 4) │")
+  expect Student.at_start().after("(1 2\n3 4)\r").text().contains("G ≅ C4, order 4,")
 }
 
 test "cycles that are side by side on one line are multiplied" {
   keys = each("(1 2) (1 2 3)\r", paste("(1 2) (1 2 3)") + "\r")
-  expect screen_after(keys).contains("G ≅ C2, order 2, generated by (2 3)\n")
+  expect Student.at_start().after(keys).text().contains("G ≅ C2, order 2, generated by (2 3)\n")
 }
 
 test "pasted lines go in at the cursor, and can be edited or undone" {
   keys = "(5 6){home}" + paste("(1 2)\n(3 4)")
-  expect screen_after("{keys}, ").contains("│ > (1 2), (3 4), (5 6) │")
-  expect screen_after("{keys}{undo}").contains("│ > (5 6) │")
+  expect Student.at_start().after("{keys}, ").text().contains("│ > (1 2), (3 4), (5 6) │")
+  expect Student.at_start().after("{keys}{undo}").text().contains("│ > (5 6) │")
 
-  without_comma = keys + left.repeat(6) + backspace
-  expect screen_after("{without_comma}\r").contains("generated by (1 2)(3 4)(5 6)\n")
+  without_comma = Student.at_start().after(keys + left.repeat(6) + backspace + "\r").text()
+  expect without_comma.contains("generated by (1 2)(3 4)(5 6)\n")
 }
 
 test "on coming back to the field, the cursor is at its end" {
-  expect screen_after("(1 2){home}\rg, e").contains("│ > (1 2), e │")
+  expect Student.at_start().after("(1 2){home}\rg, e").text().contains("│ > (1 2), e │")
 }
 
 test "a refusal says why, and leaves the text to be mended" {
-  expect screen_after("(1 2\r").contains("to close the cycle")
-  expect screen_after("(1 2\r)\r").contains("G ≅ C2")
-  expect screen_after("(12), (123456)\r").contains("more than 120 elements")
+  var student = Student.at_start().after("(1 2\r")
+  expect student.text().contains("to close the cycle")
+  student.press(")\r")
+  expect student.text().contains("G ≅ C2")
+  expect Student.at_start().after("(12), (123456)\r").text().contains("more than 120 elements")
 }
 
 test "a comma may be spare after a permutation, but not before the first or inside a cycle" {
@@ -114,32 +102,32 @@ test "a comma may be spare after a permutation, but not before the first or insi
     ("(1,,2)", "Expected a point's number, or a ) to close the cycle."),
   )
 
-  expect screen_after("{typed}\r").contains(shown)
+  expect Student.at_start().after("{typed}\r").text().contains(shown)
 }
 
 test "a repeated point is named before its cycle, which stays in the field" {
-  short = screen_after("(1 2 2 1)\r")
+  short = Student.at_start().after("(1 2 2 1)\r").text()
   expect short.contains("│ > (1 2 2 1) │\n│ Point 2 is repeated in the cycle (1 2 2 1). │")
 
-  long = screen_after(paste(cycle(400).replace(")", " 7)")) + "\r")
+  long = Student(cycle(400).replace(")", " 7)")).text()
   expect long.contains(" 399 400 7) │\n│ Point 7 is repeated in the cycle (1 2 3 ")
 }
 
 test "a very long number doesn't hide why it's refused" {
   digits = "9".repeat(2000)
-  expect screen_after(paste("(1 {digits})") + "\r").contains("can't be a point")
-  expect screen_after(paste("(1 2), ({digits})") + "\r").contains("could be one point or several")
+  expect Student("(1 {digits})").text().contains("can't be a point")
+  expect Student("(1 2), ({digits})").text().contains("could be one point or several")
 }
 
 test "each example is the group that its title says" {
   example = each(start.Example.all)
-  screen = screen_after(down.repeat(Int(example) + 1) + "\r")
+  screen = Student.at_start().after(down.repeat(Int(example) + 1) + "\r").text()
   expect screen.contains("G ≅ {example.title.cut(',').0},")
 }
 
 test "the old group stays until a new one is accepted" {
-  expect screen_after("{s4}g(\r{escape}").contains("G ≅ S4")
-  expect screen_after("{s4}g, (4 5)\r").contains("G ≅ S5")
+  expect Student(s4).after("g(\r{escape}").text().contains("G ≅ S4")
+  expect Student(s4).after("g, (4 5)\r").text().contains("G ≅ S5")
 }
 
 test "a property's key requires it, then excludes it, and then ignores it" {
@@ -151,32 +139,32 @@ test "a property's key requires it, then excludes it, and then ignores it" {
     ("s", "Sylow", 7),
   )
 
-  once = screen_after(s4 + key)
+  once = Student(s4).after(key).text()
   expect once.contains("[{label}]") and once.contains(" {count} of 30 subgroups")
-  twice = screen_after(s4 + key.repeat(2))
+  twice = Student(s4).after(key.repeat(2)).text()
   expect twice.contains("[not {label}]") and twice.contains(" {30 - count} of 30 subgroups")
-  expect screen_after(s4 + key.repeat(3)).contains("╭ 30 subgroups")
+  expect Student(s4).after(key.repeat(3)).text().contains("╭ 30 subgroups")
 }
 
 test "filters on size and properties combine, and x clears them" {
-  expect screen_after("{s4}o4\r").contains(" 7 of 30")
-  expect screen_after("{s4}o4-8\r").contains(" 14 of 30")
-  expect screen_after("{s4}cco4\r").contains(" 4 of 30")
-  expect screen_after("{s4}o4\rccnn").contains(" 3 of 30")
-  expect screen_after("{s4}o4\rccnnx").contains("╭ 30 subgroups")
+  expect Student(s4).after("o4\r").text().contains(" 7 of 30")
+  expect Student(s4).after("o4-8\r").text().contains(" 14 of 30")
+  expect Student(s4).after("cco4\r").text().contains(" 4 of 30")
+  expect Student(s4).after("o4\rccnn").text().contains(" 3 of 30")
+  expect Student(s4).after("o4\rccnnx").text().contains("╭ 30 subgroups")
 }
 
 test "A4 has no subgroup of order 6" {
-  expect screen_after("(123), (234)\ro6\r").contains("No subgroup matches")
+  expect Student("(123), (234)").after("o6\r").text().contains("No subgroup matches")
 }
 
 test "a size that's refused or canceled leaves the filter as it was" {
-  expect screen_after("{s4}o4\ronq\r").contains("isn't a number")
-  expect screen_after("{s4}o4\ronq\r{escape}") == screen_after("{s4}o4\r")
+  expect Student(s4).after("o4\ronq\r").text().contains("isn't a number")
+  expect Student(s4).after("o4\ronq\r{escape}").text() == Student(s4).after("o4\r").text()
 }
 
 test "an opened subgroup shows its elements, largest proper subgroups and conjugates" {
-  screen = screen_after("{s4}o6\r\r")
+  screen = Student(s4).after("o6\r\r").text()
   expect screen.contains("H6 ≅ S3, order 6, index 4 in G")
   expect screen.contains("maximal (not normal")
   expect screen.contains("generators: (1 2), (1 3) │")
@@ -188,53 +176,48 @@ test "an opened subgroup shows its elements, largest proper subgroups and conjug
 }
 
 test "Enter descends as far as the trivial subgroup" {
-  screen = screen_after(s4 + "\r".repeat(9))
+  screen = Student(s4).after("\r".repeat(9)).text()
   expect screen.starts_with("G › H1 › H2 › H13 › H27 › H30 ? help\n")
   expect screen.contains("0 largest proper subgroups")
     and screen.contains("No conjugate but itself")
 }
 
 test "a trail that doesn't fit drops whole steps, and says so" {
-  keys = "(1 2), (1 2 3 4 5)" + "\r".repeat(7) + "c"
-  expect screen_after(keys, size: (40, 12)).starts_with("… › H101 › H141 › H156 › cosets ? help\n")
-  expect screen_after(keys + escape.repeat(3), size: (40, 12))
-    .starts_with("G › H1 › H2 › H24 › H101 ? help\n")
+  var student = Student(s5, size: (40, 12)).after("\r".repeat(6) + "c")
+  expect student.text().starts_with("… › H101 › H141 › H156 › cosets ? help\n")
+  student.press(escape.repeat(3))
+  expect student.text().starts_with("G › H1 › H2 › H24 › H101 ? help\n")
 }
 
 test "a last step that's too long by itself keeps its end" {
-  keys = "(1 2)\r" + "{end}\r/".repeat(8)
-  expect screen_after(keys, size: (40, 12)).starts_with("…/H2)/J2)/L2)/M2)/N2)/H2)/J2)/L2 ? help\n")
+  var student = Student("(1 2)", size: (40, 12)).after("{end}\r/".repeat(8))
+  expect student.text().starts_with("…/H2)/J2)/L2)/M2)/N2)/H2)/J2)/L2 ? help\n")
 }
 
 test "going back restores the filter, the focus and the selection" {
-  keys = each(
-    "{s4}o8\r{down}",
-    "{s4}o8\r\r{down}",
-    "{s4}o8\r\r\t{down}",
-    "{s4}o2\r\rr{down}",
-    "{s4}o2\r\rr{end}\t{down}",
-  )
-  before = frame_after(keys)
-  expect frame_after("{keys}\r").text() != before.text()
-  after = frame_after("{keys}\r{each(escape, backspace)}")
+  keys =
+    each("o8\r{down}", "o8\r\r{down}", "o8\r\r\t{down}", "o2\r\rr{down}", "o2\r\rr{end}\t{down}")
+  before = Student(s4).after(keys).look()
+  expect Student(s4).after("{keys}\r").look().text() != before.text()
+  after = Student(s4).after("{keys}\r{each(escape, backspace)}").look()
   expect after.text() == before.text() and ui.highlighted_text(after) == ui.highlighted_text(before)
 }
 
 test "Enter opens the selected conjugate after a look at the cosets" {
-  expect screen_after("{s4}o8\r\r\t{down}c{escape}\r").starts_with("G › H3 › H5 ")
+  expect Student(s4).after("o8\r\r\t{down}c{escape}\r").text().starts_with("G › H3 › H5 ")
 }
 
 test "Enter opens nothing when no subgroup matches" {
-  expect screen_after("{s4}o5\r\r").contains("No subgroup matches")
+  expect Student(s4).after("o5\r\r").text().contains("No subgroup matches")
 }
 
 test "all of a large subgroup's elements can be scrolled to" {
-  expect not screen_after("(12), (12345)\r\r").contains("(1 5 4)(2 3)")
-  expect screen_after("(12), (12345)\r\r\t\t" + down.repeat(30)).contains("(1 5 4)(2 3)")
+  expect not Student(s5).after("\r").text().contains("(1 5 4)(2 3)")
+  expect Student(s5).after("\r\t\t" + down.repeat(30)).text().contains("(1 5 4)(2 3)")
 }
 
 test "the cosets that differ between the sides are marked" {
-  screen = screen_after("(12), (123)\ro2\r\rc")
+  screen = Student("(12), (123)").after("o2\r\rc").text()
   expect screen.contains("H3 splits G into 3 cosets of 2 elements\nH3 isn't normal")
   expect screen.contains("│eH3: e, (1 2) ││H3e: e, (1 2) │")
   expect screen.contains("│(1 3)H3*: (1 3), (1 2 3) ││H3(1 3)*: (1 3), (1 3 2) │")
@@ -242,62 +225,63 @@ test "the cosets that differ between the sides are marked" {
 }
 
 test "a normal subgroup has the same cosets on both sides" {
-  screen = screen_after("(12), (123)\ro3\r\rc")
+  screen = Student("(12), (123)").after("o3\r\rc").text()
   expect screen.contains("as H2 is normal") and not screen.contains("*")
 }
 
 test "each side's cosets scroll to the last one" {
-  keys = "(12), (12345)\ro1\r\rc"
-  expect screen_after("{keys}{end}").contains("(1 5 4 3 2)H156:")
-  expect screen_after("{keys}\t{end}").contains("H156(1 5 4 3 2):")
+  keys = "o1\r\rc"
+  expect Student(s5).after("{keys}{end}").text().contains("(1 5 4 3 2)H156:")
+  expect Student(s5).after("{keys}\t{end}").text().contains("H156(1 5 4 3 2):")
 }
 
 test "of S4's subgroups, just the four with no other conjugate offer a quotient" {
   number = each(1..=30)
   is_normal = [1, 2, 13, 30].has(number)
-  opened = s4 + down.repeat(number - 1) + "\r"
-  expect screen_after(opened).contains("No conjugate but itself") == is_normal
-  expect screen_after(opened).contains("not normal") == not is_normal
+  opened = down.repeat(number - 1) + "\r"
+  expect Student(s4).after(opened).text().contains("No conjugate but itself") == is_normal
+  expect Student(s4).after(opened).text().contains("not normal") == not is_normal
 
   keys = opened + each("", "c")
-  expect screen_after(keys).contains("/ quotient") == is_normal
-  expect screen_after("{keys}/").contains("G/H{number} ≅") == is_normal
+  expect Student(s4).after(keys).text().contains("/ quotient") == is_normal
+  expect Student(s4).after("{keys}/").text().contains("G/H{number} ≅") == is_normal
 }
 
 test "a quotient is explored like any group, and its elements are cosets" {
-  keys = "{s4}no4\r\r/"
-  expect screen_after(keys).contains("G/H13 ≅ S3, order 6, made of the cosets of H13 in G")
-  expect screen_after(keys).contains("╭ 6 subgroups")
+  keys = "no4\r\r/"
+  list = Student(s4).after(keys).text()
+  expect list.contains("G/H13 ≅ S3, order 6, made of the cosets of H13 in G")
+  expect list.contains("╭ 6 subgroups")
 
-  swap = screen_after("{keys}o2\r\r")
+  swap = Student(s4).after("{keys}o2\r\r").text()
   expect swap.contains("generators: (1 2)H13 │") and swap.contains("3 conjugates")
   expect swap.contains("(1 2)H13, order 2: (1 2), (3 4), (1 3 2 4), (1 4 2 3) │")
-  expect screen_after("{keys}o3\r\r/").contains("(G/H13)/J2 ≅ C2")
+  expect Student(s4).after("{keys}o3\r\r/").text().contains("(G/H13)/J2 ≅ C2")
 }
 
 test "Q8 over its center is C2×C2, though it has no such subgroup" {
-  expect screen_after("(1234)(5678), (1537)(2846)\ro2\r\r/").contains("G/H5 ≅ C2×C2")
+  expect Student("(1234)(5678), (1537)(2846)").after("o2\r\r/").text().contains("G/H5 ≅ C2×C2")
 }
 
 test "the help opens over a page, and Esc closes only the help" {
-  expect screen_after("{s4}\r?").contains("Applied from right to left")
-  expect screen_after("{s4}\r?{escape}") == screen_after("{s4}\r")
+  expect Student(s4).after("\r?").text().contains("Applied from right to left")
+  expect Student(s4).after("\r?{escape}").text() == Student(s4).after("\r").text()
 }
 
 test "the help explains r, and opens over the relatives too" {
-  expect screen_after("{s4}\rr?").contains("│ r In a subgroup, open its relatives")
+  expect Student(s4).after("\rr?").text().contains("│ r In a subgroup, open its relatives")
 }
 
 test "the help explains e, and fits at 80 by 24" {
-  screen = screen_after("{s4}?")
+  screen = Student(s4).after("?").text()
   expect screen.contains("│ e In the list, keep the subgroups that contain")
   expect screen.contains("isn't recognized")
 }
 
 test "the help scrolls to its end on a short terminal" {
   keys = each(down.repeat(30), end, page_down.repeat(5))
-  expect not screen_after("{s4}?", size: (80, 10)).contains("isn't recognized")
-  expect screen_after("{s4}?{keys}", size: (80, 10)).contains("isn't recognized")
+  expect not Student(s4, size: (80, 10)).after("?").text().contains("isn't recognized")
+  expect Student(s4, size: (80, 10)).after("?{keys}").text().contains("isn't recognized")
 }
 
 type Columns = Int where 1 <= it <= 120
@@ -309,33 +293,32 @@ test "any walk on any terminal stays on pages that fit their subgroups" (
   rows: Rows,
   choices: [u8; 40],
 ) {
-  var app = App.new(), session = ui.Session.new((columns, rows))
-  session.send_keys("{example.permutations}\r\r")
+  var student = Student(example.permutations, (columns, rows)).after("\r")
   for choice in choices {
-    _ = session.render((edit provider) => with ui.View = edit provider { show(edit app) })
-    visit = app.trail[app.trail.size - 1]
+    _ = student.look()
+    visit = student.app.trail[student.app.trail.size - 1]
     if visit.page is :subgroup(page) {
       expect visit.catalog.facts[page.position].properties.has(:normal)
         == (page.conjugates.size == 1)
       expect page.maximal == visit.catalog.lattice.maximal_in(page.position)
     }
 
-    var events = session.active_events().filter(event => event != :key(:char('q'), :plain))
+    var events = student.session.active_events().filter(event => event != :key(:char('q'), :plain))
 
     // A session doesn't list the keys that our own field takes.
-    if app.is_choosing_group
+    if student.app.is_choosing_group
         or (visit.page is :list(list_page) and list_page.contents_draft is not none) {
       events += [:key(:char('e'), :plain), :key(:backspace, :plain)]
     }
 
-    session.send_event(events[choice % events.size])
+    student.session.send_event(events[choice % events.size])
   }
 }
 
 // The page, the panel that has the focus, and the row that's selected in it.
-fn place(edit app: App, edit session: ui.Session) -> (Size, Text?, Text) {
-  frame = session.render((edit provider) => with ui.View = edit provider { show(edit app) })
-  (app.trail.size, session.focused_name(), ui.highlighted_text(frame))
+fn Student.place(edit self) -> (Size, Text?, Text) {
+  frame = @look()
+  (@app.trail.size, @session.focused_name(), ui.highlighted_text(frame))
 }
 
 table Move   | keys: Str {
@@ -354,16 +337,15 @@ test "however a page is left, Esc comes back to the same panel and row" (
   example: start.Example,
   moves: [Move; 12],
 ) {
-  var app = App.new(), session = ui.Session.new((80, 24))
-  session.send_keys("{example.permutations}\r{down}\r")
+  var student = Student(example.permutations).after("{down}\r")
   var left_from = List<(Size, Text?, Text)>()
   for move in moves {
-    before = place(edit app, edit session)
-    session.send_keys(move.keys)
-    after = place(edit app, edit session)
+    before = student.place()
+    student.press(move.keys)
+    after = student.place()
     if move is :help | :regenerate {
-      send(edit session, escape)
-      expect place(edit app, edit session) == before
+      student.press(escape)
+      expect student.place() == before
     } else if after.0 > before.0 {
       expect ["maximal", "left", "roles", "subgroups"].any(first => after.1 == first)
       left_from.push(before)
@@ -371,8 +353,8 @@ test "however a page is left, Esc comes back to the same panel and row" (
   }
 
   for before in reverse left_from {
-    send(edit session, escape)
-    expect place(edit app, edit session) == before
+    student.press(escape)
+    expect student.place() == before
   }
 }
 
@@ -384,8 +366,8 @@ test "on any walk, the trail is whole, or it says that it's cut and keeps all th
   columns: TrailColumns,
 ) {
   room = columns - "  ? help".size
-  var cramped = Student("(1 2), (1 2 3 4)", (columns, 24))
-  var roomy = Student("(1 2), (1 2 3 4)", (600, 10))
+  var cramped = Student(s4, (columns, 24))
+  var roomy = Student(s4, (600, 10))
   for move in moves {
     keys = ["\r", "{end}\r", "/", "c"][move % 4]
     cramped.press(keys)
@@ -409,7 +391,7 @@ fn between(screen: Str, before: Str, after: Str) -> Text {
 }
 
 test "the generators on the screen produce exactly the elements on the screen" {
-  screen = screen_after(s4 + down.repeat(each(0..30)) + "\r", size: (200, 40))
+  screen = Student(s4, size: (200, 40)).after(down.repeat(each(0..30)) + "\r").text()
   generators = notation.read_all(between(screen, "generators:", "│"))
   rows = screen.lines().filter(line => line.starts_with("│order "))
   listed = notation.read_all(rows.map(row => between(row, ":", "│")).join(","))
@@ -419,32 +401,27 @@ test "the generators on the screen produce exactly the elements on the screen" {
 
 test "a generator that's longer than the screen hides nothing, and scrolls to its end" {
   swaps = List.filled_by(300, at => "({2 * at + 1} {2 * at + 2})").join("")
-  keys = paste(swaps) + "\r\r"
-  expect screen_after(keys).contains("H2 1 C1 e")
+  var student = Student(swaps).after("\r")
+  expect student.text().contains("H2 1 C1 e")
 
-  scrolled = screen_after("{keys}\t\t" + down.repeat(38))
+  student.press("\t\t" + down.repeat(38))
+  scrolled = student.text()
   expect scrolled.contains("600)") and scrolled.contains("order 1: e")
 }
 
-// The lines inside a panel, with their indents.
-fn panel_lines(keys: Str, title: Str) -> List<Text> {
-  var reader = Student("")
-  reader.press(keys)
-  reader.read().panel(title).indented()
-}
-
-const h29_keys = paste(polygon(24)) + "\ro4\r\r"
+fn polygon_at_h29() -> Student { Student(polygon(24)).after("o4\r\r") }
 
 test "a long generator breaks between cycles, and its second line is indented" {
-  expect screen_after(h29_keys).starts_with("G › H29 ")
-  expect panel_lines(h29_keys, "Generators")[..2] == [
+  var student = polygon_at_h29()
+  expect student.text().starts_with("G › H29 ")
+  expect student.read().panel("Generators").indented()[..2] == [
     "generators: (1 3)(4 24)(5 23)(6 22)(7 21)(8 20)(9 19)(10 18)(11 17)(12 16)",
     "              (13 15),",
   ]
 }
 
 test "so it does among the cosets, where only a name's first line starts at the edge" {
-  lines = panel_lines("{h29_keys}c", each("Left", "Right"))
+  lines = polygon_at_h29().after("c").read().panel(each("Left", "Right")).indented()
   expect lines[1..5] == [
     "  e,",
     "  (1 3)(4 24)(5 23)(6 22)(7 21)(8 20)",
@@ -458,7 +435,7 @@ test "so it does among the cosets, where only a name's first line starts at the 
 }
 
 test "a cycle that's too long for a line is split between points" {
-  expect panel_lines(paste(cycle(30)) + "\r\r", "Generators")[..2] == [
+  expect Student(cycle(30)).after("\r").read().panel("Generators").indented()[..2] == [
     "generators: (1 2 3 4 5 6 7 8 9 10 11 12 13 14 15 16 17 18 19 20 21 22 23 24",
     "              25 26 27 28 29 30)",
   ]
@@ -466,25 +443,25 @@ test "a cycle that's too long for a line is split between points" {
 
 test "long relabelings leave room for the largest proper subgroups" {
   (corners, number, below) = each((24, 29, [43, 49, 61]), (60, 87, [119, 134, 164]))
-  screen = screen_after(paste(polygon(corners)) + "\r" + down.repeat(number - 1) + "\r")
+  screen = Student(polygon(corners)).after(down.repeat(number - 1) + "\r").text()
   expect screen.contains("╭ 3 largest proper subgroups ") and screen.contains("│H{number} e ")
   for inner in below { expect screen.contains("│H{inner} 2 C2 ") }
 }
 
 test "a relabeling is shown in full where there's room for it" {
-  screen = screen_after(paste(polygon(24)) + "\r" + down.repeat(28) + "\r", size: (120, 24))
+  screen = Student(polygon(24), size: (120, 24)).after(down.repeat(28) + "\r").text()
   expect screen.contains("│H30 (1 2 3 4 5 6 7 8 9 10 11 12 13 14 15 16 17 18 19 20 21 22 23 24) ")
   expect screen.contains("│H43 2 C2 ")
 }
 
 test "a short terminal still lists the largest proper subgroups and the conjugates" {
-  screen = screen_after("{s4}o8\r\r", size: each(terminals.smallest))
+  screen = Student(s4, size: each(terminals.smallest)).after("o8\r\r").text()
   expect screen.contains("│H10 4 ") and screen.contains("│H3 e ")
 }
 
 test "there the elements take the lists' place for as long as they have the focus" {
   (there, back) = each(("\t\t", "\t"), (shift_tab, shift_tab))
-  var reader = Student("(1 2), (1 2 3 4)", size: (80, 10))
+  var reader = Student(s4, size: (80, 10))
   for (keys, shown) in [("\r", "│H2 "), (there, "│order 1: "), (back, "│H2 ")] {
     reader.press(keys)
     expect reader.read().lines.any(line => line.starts_with(shown))
@@ -492,15 +469,19 @@ test "there the elements take the lists' place for as long as they have the focu
 }
 
 test "a summary that gives way to the lists is whole while the elements have the focus" {
-  keys = "(1 2), (1 2 3)\r" + "{end}\r/".repeat(12) + "{down}{down}\r\t"
-  expect screen_after(keys, size: (40, 12)).contains("Sylow (not …\n╭")
-  expect screen_after("{keys}\t", size: (40, 12)).contains("so it has no quotient)\n╭")
+  var student = Student("(1 2), (1 2 3)", size: (40, 12))
+  student.press("{end}\r/".repeat(12) + "{down}{down}\r\t")
+  expect student.text().contains("Sylow (not …\n╭")
+  student.press("\t")
+  expect student.text().contains("so it has no quotient)\n╭")
 }
 
 test "b shows a relabeling that's too long for its row" {
-  keys = paste(polygon(24)) + "\r" + down.repeat(28) + "\r\t" + down.repeat(4)
-  expect not screen_after(keys).contains("23 24)")
-  expect screen_after("{keys}b").contains("23 24)")
-  expect screen_after("{keys}b").contains("H30 = gH29g⁻¹")
-  expect screen_after("{keys}b{escape}") == screen_after(keys)
+  var student = Student(polygon(24)).after(down.repeat(28) + "\r\t" + down.repeat(4))
+  before = student.text()
+  expect not before.contains("23 24)")
+  student.press("b")
+  expect student.text().contains("23 24)") and student.text().contains("H30 = gH29g⁻¹")
+  student.press(escape)
+  expect student.text() == before
 }

@@ -1,8 +1,75 @@
-// What a paste of several lines means. It's set beside what the student would have typed.
+// What a paste of several lines means. The examples come first, and then random worksheets, which
+// are set beside what the student would have typed.
 import random
-import ./keys { paste }
-import ./samples { Recipe }
+import ./keys { backspace, home, left, paste, undo }
+import ./samples { Recipe, s4 }
 import ./student { Field, Screen, Student }
+
+test "permutations that are pasted one to a line get commas between them" {
+  lines = "(1 2)\n(1 2 3)"
+  expect Student.at_start().after(paste(lines)).text().contains("│ > (1 2), (1 2 3) │")
+  screen = Student(lines).text()
+  expect screen.contains("G ≅ S3, order 6,") and screen.contains("╭ 6 subgroups")
+}
+
+test "a line break beside a comma, or before the first permutation, is a blank" {
+  screen = Student("\r\n(1 2 3),\r\n\r\n(2 3 4) \r\n\r\ne\r\n").text()
+  expect screen.contains("G ≅ A4, order 12, generated by (1 2 3), (2 3 4), e\n")
+  expect screen.contains("╭ 10 subgroups")
+}
+
+test "so is a line break inside a cycle" {
+  screen = Student("(1 2\r3 4)\r(1 3)").text()
+  expect screen.contains("G ≅ D4, order 8, generated by (1 2 3 4), (1 3)\n")
+}
+
+test "lines that are pasted one at a time get commas too" {
+  keys = paste("(1 2)\n") + paste("(1 2 3 4)\r\n")
+  expect Student.at_start().after(keys).text().contains("│ > (1 2), (1 2 3 4), │")
+  screen = Student.at_start().after("{keys}\r").text()
+  expect screen.contains("G ≅ S4, order 24,") and screen.contains("╭ 30 subgroups")
+}
+
+test "pastes with no line break are multiplied" {
+  screen = Student.at_start().after(paste("(1 2)") + paste("(1 2 3 4)") + "\r").text()
+  expect screen.contains("G ≅ C3, order 3, generated by (2 3 4)\n")
+}
+
+test "a paste may end inside a cycle, inside a CRLF or before a comma" {
+  keys = paste("(1 2\r") + paste("3 4)\r") + paste("\n") + paste(", (1 3)")
+  screen = Student.at_start().after("{keys}\r").text()
+  expect screen.contains("G ≅ D4, order 8, generated by (1 2 3 4), (1 3)\n")
+}
+
+test "a line break that starts a paste follows the text before the cursor, and is undone at once" {
+  keys = "(1 2)  , e" + left.repeat(3) + paste(" \n(3 4)")
+  expect Student.at_start().after(keys).text().contains("│ > (1 2), (3 4), e │")
+  expect Student.at_start().after("{keys}{undo}").shows("> (1 2)  , e ")
+}
+
+test "on a terminal that doesn't mark pastes, an LF still separates permutations" {
+  expect Student.at_start().after("(1 2)\n(1 2 3 4)\n\r").text().contains("G ≅ S4, order 24,")
+  expect Student(s4).after("e(1 2)\n(3 4)\n\r").text().contains("e [contains (1 2), (3 4)]")
+}
+
+test "and it still separates points" {
+  expect Student.at_start().after("(1 2\n3 4)").text().contains("│ > (1 2 3 4) │")
+  expect Student.at_start().after("(1 2\n3 4)\r").text().contains("G ≅ C4, order 4,")
+}
+
+test "cycles that are side by side on one line are multiplied" {
+  keys = each("(1 2) (1 2 3)\r", paste("(1 2) (1 2 3)") + "\r")
+  expect Student.at_start().after(keys).text().contains("G ≅ C2, order 2, generated by (2 3)\n")
+}
+
+test "pasted lines go in at the cursor, and can be edited or undone" {
+  keys = "(5 6){home}" + paste("(1 2)\n(3 4)")
+  expect Student.at_start().after("{keys}, ").text().contains("│ > (1 2), (3 4), (5 6) │")
+  expect Student.at_start().after("{keys}{undo}").text().contains("│ > (5 6) │")
+
+  without_comma = Student.at_start().after(keys + left.repeat(6) + backspace + "\r").text()
+  expect without_comma.contains("generated by (1 2)(3 4)(5 6)\n")
+}
 
 table Gap | text: Str {
   lf      | "\n"

@@ -1,8 +1,42 @@
-// However much was typed, a refusal's reason is on the screen.
+// Why permutations are refused. However much was typed, the reason is on the screen.
 import ./keys { end, paste }
 import ./samples { cycle }
 import ./student { Field, Student, unspaced }
 import ./terminals { Columns }
+
+test "a refusal says why, and leaves the text to be mended" {
+  var student = Student.at_start().after("(1 2\r")
+  expect student.text().contains("to close the cycle")
+  student.press(")\r")
+  expect student.text().contains("G ≅ C2")
+  expect Student.at_start().after("(12), (123456)\r").text().contains("more than 120 elements")
+}
+
+test "a comma may be spare after a permutation, but not before the first or inside a cycle" {
+  (typed, shown) = each(
+    ("(1 2),", "G ≅ C2, order 2, generated by (1 2)\n"),
+    ("(1 2), , (1 2 3)", "G ≅ S3, order 6, generated by (1 2), (1 2 3)\n"),
+    (", (1 2)", "Expected a permutation, written in cycles such as (1 2 3)."),
+    (",", "Expected a permutation, written in cycles such as (1 2 3)."),
+    ("(1,,2)", "Expected a point's number, or a ) to close the cycle."),
+  )
+
+  expect Student.at_start().after("{typed}\r").text().contains(shown)
+}
+
+test "a repeated point is named before its cycle, which stays in the field" {
+  short = Student.at_start().after("(1 2 2 1)\r").text()
+  expect short.contains("│ > (1 2 2 1) │\n│ Point 2 is repeated in the cycle (1 2 2 1). │")
+
+  long = Student(cycle(400).replace(")", " 7)")).text()
+  expect long.contains(" 399 400 7) │\n│ Point 7 is repeated in the cycle (1 2 3 ")
+}
+
+test "a very long number doesn't hide why it's refused" {
+  digits = "9".repeat(2000)
+  expect Student("(1 {digits})").text().contains("can't be a point")
+  expect Student("(1 2), ({digits})").text().contains("could be one point or several")
+}
 
 type Length = Int where 0 <= it <= 600
 type FewPoints = Int where 1 <= it <= 6

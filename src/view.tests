@@ -1,8 +1,8 @@
 import ./helpers { images }
-import ./keys { backspace, down, end, escape, home, left, page_down, paste, shift_tab, undo }
+import ./keys { backspace, down, end, escape, home, page_down, shift_tab }
 import ./model
 import ./notation
-import ./samples { cycle, polygon, s4, s5 }
+import ./samples { polygon, s4, s5 }
 import ./student { Student }
 import ./terminals
 
@@ -15,108 +15,8 @@ test "typed permutations lead to their subgroups" {
   expect screen.contains("H6 1 C1 normal abelian cyclic e")
 }
 
-test "permutations that are pasted one to a line get commas between them" {
-  lines = "(1 2)\n(1 2 3)"
-  expect Student.at_start().after(paste(lines)).text().contains("│ > (1 2), (1 2 3) │")
-  screen = Student(lines).text()
-  expect screen.contains("G ≅ S3, order 6,") and screen.contains("╭ 6 subgroups")
-}
-
-test "a line break beside a comma, or before the first permutation, is a blank" {
-  screen = Student("\r\n(1 2 3),\r\n\r\n(2 3 4) \r\n\r\ne\r\n").text()
-  expect screen.contains("G ≅ A4, order 12, generated by (1 2 3), (2 3 4), e\n")
-  expect screen.contains("╭ 10 subgroups")
-}
-
-test "so is a line break inside a cycle" {
-  screen = Student("(1 2\r3 4)\r(1 3)").text()
-  expect screen.contains("G ≅ D4, order 8, generated by (1 2 3 4), (1 3)\n")
-}
-
-test "lines that are pasted one at a time get commas too" {
-  keys = paste("(1 2)\n") + paste("(1 2 3 4)\r\n")
-  expect Student.at_start().after(keys).text().contains("│ > (1 2), (1 2 3 4), │")
-  screen = Student.at_start().after("{keys}\r").text()
-  expect screen.contains("G ≅ S4, order 24,") and screen.contains("╭ 30 subgroups")
-}
-
-test "pastes with no line break are multiplied" {
-  screen = Student.at_start().after(paste("(1 2)") + paste("(1 2 3 4)") + "\r").text()
-  expect screen.contains("G ≅ C3, order 3, generated by (2 3 4)\n")
-}
-
-test "a paste may end inside a cycle, inside a CRLF or before a comma" {
-  keys = paste("(1 2\r") + paste("3 4)\r") + paste("\n") + paste(", (1 3)")
-  screen = Student.at_start().after("{keys}\r").text()
-  expect screen.contains("G ≅ D4, order 8, generated by (1 2 3 4), (1 3)\n")
-}
-
-test "a line break that starts a paste follows the text before the cursor, and is undone at once" {
-  keys = "(1 2)  , e" + left.repeat(3) + paste(" \n(3 4)")
-  expect Student.at_start().after(keys).text().contains("│ > (1 2), (3 4), e │")
-  expect Student.at_start().after("{keys}{undo}").shows("> (1 2)  , e ")
-}
-
-test "on a terminal that doesn't mark pastes, an LF still separates permutations" {
-  expect Student.at_start().after("(1 2)\n(1 2 3 4)\n\r").text().contains("G ≅ S4, order 24,")
-  expect Student(s4).after("e(1 2)\n(3 4)\n\r").text().contains("e [contains (1 2), (3 4)]")
-}
-
-test "and it still separates points" {
-  expect Student.at_start().after("(1 2\n3 4)").text().contains("│ > (1 2 3 4) │")
-  expect Student.at_start().after("(1 2\n3 4)\r").text().contains("G ≅ C4, order 4,")
-}
-
-test "cycles that are side by side on one line are multiplied" {
-  keys = each("(1 2) (1 2 3)\r", paste("(1 2) (1 2 3)") + "\r")
-  expect Student.at_start().after(keys).text().contains("G ≅ C2, order 2, generated by (2 3)\n")
-}
-
-test "pasted lines go in at the cursor, and can be edited or undone" {
-  keys = "(5 6){home}" + paste("(1 2)\n(3 4)")
-  expect Student.at_start().after("{keys}, ").text().contains("│ > (1 2), (3 4), (5 6) │")
-  expect Student.at_start().after("{keys}{undo}").text().contains("│ > (5 6) │")
-
-  without_comma = Student.at_start().after(keys + left.repeat(6) + backspace + "\r").text()
-  expect without_comma.contains("generated by (1 2)(3 4)(5 6)\n")
-}
-
 test "on coming back to the field, the cursor is at its end" {
   expect Student.at_start().after("(1 2){home}\rg, e").text().contains("│ > (1 2), e │")
-}
-
-test "a refusal says why, and leaves the text to be mended" {
-  var student = Student.at_start().after("(1 2\r")
-  expect student.text().contains("to close the cycle")
-  student.press(")\r")
-  expect student.text().contains("G ≅ C2")
-  expect Student.at_start().after("(12), (123456)\r").text().contains("more than 120 elements")
-}
-
-test "a comma may be spare after a permutation, but not before the first or inside a cycle" {
-  (typed, shown) = each(
-    ("(1 2),", "G ≅ C2, order 2, generated by (1 2)\n"),
-    ("(1 2), , (1 2 3)", "G ≅ S3, order 6, generated by (1 2), (1 2 3)\n"),
-    (", (1 2)", "Expected a permutation, written in cycles such as (1 2 3)."),
-    (",", "Expected a permutation, written in cycles such as (1 2 3)."),
-    ("(1,,2)", "Expected a point's number, or a ) to close the cycle."),
-  )
-
-  expect Student.at_start().after("{typed}\r").text().contains(shown)
-}
-
-test "a repeated point is named before its cycle, which stays in the field" {
-  short = Student.at_start().after("(1 2 2 1)\r").text()
-  expect short.contains("│ > (1 2 2 1) │\n│ Point 2 is repeated in the cycle (1 2 2 1). │")
-
-  long = Student(cycle(400).replace(")", " 7)")).text()
-  expect long.contains(" 399 400 7) │\n│ Point 7 is repeated in the cycle (1 2 3 ")
-}
-
-test "a very long number doesn't hide why it's refused" {
-  digits = "9".repeat(2000)
-  expect Student("(1 {digits})").text().contains("can't be a point")
-  expect Student("(1 2), ({digits})").text().contains("could be one point or several")
 }
 
 test "each example is the group that its title says" {
@@ -407,38 +307,6 @@ test "a generator that's longer than the screen hides nothing, and scrolls to it
   student.press("\t\t" + down.repeat(38))
   scrolled = student.text()
   expect scrolled.contains("600)") and scrolled.contains("order 1: e")
-}
-
-fn polygon_at_h29() -> Student { Student(polygon(24)).after("o4\r\r") }
-
-test "a long generator breaks between cycles, and its second line is indented" {
-  var student = polygon_at_h29()
-  expect student.text().starts_with("G › H29 ")
-  expect student.read().panel("Generators").indented()[..2] == [
-    "generators: (1 3)(4 24)(5 23)(6 22)(7 21)(8 20)(9 19)(10 18)(11 17)(12 16)",
-    "              (13 15),",
-  ]
-}
-
-test "so it does among the cosets, where only a name's first line starts at the edge" {
-  lines = polygon_at_h29().after("c").read().panel(each("Left", "Right")).indented()
-  expect lines[1..5] == [
-    "  e,",
-    "  (1 3)(4 24)(5 23)(6 22)(7 21)(8 20)",
-    "    (9 19)(10 18)(11 17)(12 16)",
-    "    (13 15),",
-  ]
-
-  // Two cosets are in view, and the second one's name takes several lines.
-  starts = lines.filter(line => not line.starts_with(" "))
-  expect starts.size == 2 and starts[0].ends_with(":") and not starts[1].ends_with(":")
-}
-
-test "a cycle that's too long for a line is split between points" {
-  expect Student(cycle(30)).after("\r").read().panel("Generators").indented()[..2] == [
-    "generators: (1 2 3 4 5 6 7 8 9 10 11 12 13 14 15 16 17 18 19 20 21 22 23 24",
-    "              25 26 27 28 29 30)",
-  ]
 }
 
 test "long relabelings leave room for the largest proper subgroups" {

@@ -1,10 +1,42 @@
-// Where the panels of elements break their lines. These go by a terminal that's too wide to break
-// any element, and tour.tests compares what that shows with the model.
+// Where the panels of elements break their lines. The last test goes by a terminal that's too wide
+// to break any element, and tour.tests compares what that shows with the model.
 import random
 import ./keys { down }
-import ./samples { polygon }
+import ./samples { cycle, polygon }
 import ./student { Panel, Student }
 import ./terminals { Columns }
+
+fn polygon_at_h29() -> Student { Student(polygon(24)).after("o4\r\r") }
+
+test "a long generator breaks between cycles, and its second line is indented" {
+  var student = polygon_at_h29()
+  expect student.text().starts_with("G › H29 ")
+  expect student.read().panel("Generators").indented()[..2] == [
+    "generators: (1 3)(4 24)(5 23)(6 22)(7 21)(8 20)(9 19)(10 18)(11 17)(12 16)",
+    "              (13 15),",
+  ]
+}
+
+test "so it does among the cosets, where only a name's first line starts at the edge" {
+  lines = polygon_at_h29().after("c").read().panel(each("Left", "Right")).indented()
+  expect lines[1..5] == [
+    "  e,",
+    "  (1 3)(4 24)(5 23)(6 22)(7 21)(8 20)",
+    "    (9 19)(10 18)(11 17)(12 16)",
+    "    (13 15),",
+  ]
+
+  // Two cosets are in view, and the second one's name takes several lines.
+  starts = lines.filter(line => not line.starts_with(" "))
+  expect starts.size == 2 and starts[0].ends_with(":") and not starts[1].ends_with(":")
+}
+
+test "a cycle that's too long for a line is split between points" {
+  expect Student(cycle(30)).after("\r").read().panel("Generators").indented()[..2] == [
+    "generators: (1 2 3 4 5 6 7 8 9 10 11 12 13 14 15 16 17 18 19 20 21 22 23 24",
+    "              25 26 27 28 29 30)",
+  ]
+}
 
 const digits = ascii_set("0123456789")
 

@@ -13,17 +13,17 @@ test "a permutation stands for itself, however it's written" {
   expect s4().name_for(each("(1 2 3)", "(2 3 1)", "(1 2)(2 3)", "(1 2 3)(9)")) == "(1 2 3)"
 }
 
-test "in a quotient, it stands for its coset" {
+test "in a quotient, a permutation stands for its coset" {
   expect s4().over(13).name_for(each("(1 2)", "(3 4)", "(1 3 2 4)")) == "(1 2)H13"
   expect s4().over(13).name_for("(1 2)(3 4)") == "eH13"
 }
 
-test "in a quotient of that, it stands for its coset's coset" {
+test "in a quotient of a quotient, a permutation stands for its coset's coset" {
   expect s4().over(13).over(2).name_for(each("(2 4)", "(1 2 3 4)")) == "(1 2)H13J2"
   expect s4().over(13).over(2).name_for("(2 3 4)") == "eH13J2"
 }
 
-test "one from outside the group stands for nothing" {
+test "a permutation from outside the group stands for nothing" {
   expect s4().name_for("(1 5)") is none
   expect s4().over(each(1, 13, 30)).name_for("(1 5)") is none
 }

@@ -26,7 +26,7 @@ test "two permutations aren't the same as their product" {
   expect student.names() == "H1 H2 H3 H4 H5 H10 H13 H14 H27"
 }
 
-test "it combines with the other filters, and x clears it with them" {
+test "the filter on elements combines with the others, and x clears it with them" {
   var student = Student(s4)
   student.ask_for("(1 2)(3 4)")
   student.press("n")
@@ -133,7 +133,7 @@ test "a coset's name is refused with what to leave out, and can be mended" {
   expect student.names() == "J1 J3"
 }
 
-test "so it is in a further quotient, before any other reason" {
+test "in a further quotient, a coset's name is refused before any other reason" {
   var student = Student(s4)
   student.press("no4\r\r/o3\r\r/")
   expect student.shows("(G/H13)/J2 ≅ C2")
@@ -142,7 +142,7 @@ test "so it is in a further quotient, before any other reason" {
   expect student.field()[1..] == [typed, leave_out_name]
 }
 
-test "other letters, and a name outside a quotient, are refused as any stray text is" {
+test "a near miss for a name, or a name outside a quotient, is refused as any stray text is" {
   (keys, typed) = each(
     ("e", "(1 2)H13"),
     ("g{clear_field}", "(1 2)H13"),
@@ -158,7 +158,7 @@ test "other letters, and a name outside a quotient, are refused as any stray tex
   expect student.shows("Expected a comma before the next permutation.")
 }
 
-test "on the other pages, e does nothing" {
+test "e does nothing outside the list" {
   var student = Student(s4)
   student.press(each("\r", "\rc", "\rr", "?"))
   before = student.read()

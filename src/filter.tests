@@ -11,7 +11,7 @@ test "orders are read as a number or a range" {
   expect Orders.read(text)?.describe() == meaning
 }
 
-test "other text is refused" {
+test "orders that aren't a number or a rising range are refused" {
   expect Orders.read(each("six", "12-4", "1-2-3", "--3", "4 6", "99999999999999999999")) is none
 }
 

@@ -35,7 +35,7 @@ test "the terminal is put back after SIGTERM" {
   expect Terminal.mode is :normal and Signals.exit_signal == :term
 }
 
-test "it says so if there's no terminal" {
+test "the program says so if there's no terminal" {
   Terminal.attached = false
   expect main() == 1 and Log.lines.any(line => line.contains("can't use the terminal"))
 }
@@ -110,7 +110,7 @@ test "in every field, Alt moves and deletes by words" {
   expect text_from_main([place.keys, alt(key), "|"]).contains(" {text}  ")
 }
 
-test "otherwise, Alt with a character, Enter or Backspace changes nothing anywhere" {
+test "apart from a field's keys for words, Alt with a key changes nothing anywhere" {
   set_time_limit(120s)
   run_as_written()
   place = each(Place.all)

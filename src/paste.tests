@@ -18,12 +18,12 @@ test "a line break beside a comma, or before the first permutation, is a blank" 
   expect screen.contains("╭ 10 subgroups")
 }
 
-test "so is a line break inside a cycle" {
+test "a line break inside a cycle is a blank" {
   screen = Student("(1 2\r3 4)\r(1 3)").text()
   expect screen.contains("G ≅ D4, order 8, generated by (1 2 3 4), (1 3)\n")
 }
 
-test "lines that are pasted one at a time get commas too" {
+test "lines that are pasted one at a time get commas between them" {
   keys = paste("(1 2)\n") + paste("(1 2 3 4)\r\n")
   expect Student.at_start().after(keys).text().contains("│ > (1 2), (1 2 3 4), │")
   screen = Student.at_start().after("{keys}\r").text()
@@ -52,7 +52,7 @@ test "on a terminal that doesn't mark pastes, an LF still separates permutations
   expect Student(s4).after("e(1 2)\n(3 4)\n\r").text().contains("e [contains (1 2), (3 4)]")
 }
 
-test "and it still separates points" {
+test "on a terminal that doesn't mark pastes, an LF inside a cycle separates points" {
   expect Student.at_start().after("(1 2\n3 4)").text().contains("│ > (1 2 3 4) │")
   expect Student.at_start().after("(1 2\n3 4)\r").text().contains("G ≅ C4, order 4,")
 }
@@ -156,7 +156,7 @@ fn list_after(group: Str, field: Field, keys: Str) -> Screen? {
   if student.read().panels(field.title).is_empty() { student.read_whole() } else { none }
 }
 
-test "so does pasting them in pieces, and it gives the same filter" (
+test "lines that are pasted in pieces give the same group or filter as typing commas" (
   recipe: Recipe,
   field: Field,
   seed: u32,
@@ -170,7 +170,7 @@ test "so does pasting them in pieces, and it gives the same filter" (
   expect list_after(typed, field, in_pieces(edit rng, lines)) == expected
 }
 
-test "so does sending them with no paste marks, and LF between the lines" (
+test "lines with LFs and no paste marks give the same group or filter as typing commas" (
   recipe: Recipe,
   field: Field,
   seed: u32,

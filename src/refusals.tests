@@ -79,7 +79,7 @@ test "a number of any length leaves room for what's wrong with it" (
   expect refusal(each(Field.all), typed, columns).contains(unspaced(reason))
 }
 
-test "so does a permutation of any length that isn't in the group" (
+test "a permutation of any length leaves room to say that it isn't in the group" (
   length: Length,
   columns: Columns,
 ) {

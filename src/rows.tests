@@ -69,12 +69,12 @@ test "at 80 by 24, each largest proper subgroup and conjugate can be read and op
   check_subgroups(polygon(corners), List.filled_by(count, at => at + 1))
 }
 
-test "so can those with the longest relabelings" {
+test "at 80 by 24, the rows with the longest relabelings can be read and opened" {
   set_time_limit(120s)
   check_subgroups(polygon(60), [1, 87, 119])
 }
 
-test "so can those with the longest type, which is C6×C2×C2×C2×C2's C2×C2×C2×C2×C2" {
+test "at 80 by 24, a row with the longest type, C2×C2×C2×C2×C2, can be read and opened" {
   set_time_limit(120s)
   check_subgroups("(1 2), (3 4), (5 6), (7 8), (9 10)(11 12 13)", [1])
 }
@@ -152,7 +152,7 @@ fn check_relatives(typed: Str, keys: Str, size: (Int, Int)) {
 
 type Quotients = Int where 0 <= it <= 3
 
-test "so can each relative's role and name, and each yes or no, in quotients too" (
+test "small terminals show each relative's role and name, and each yes or no, in quotients too" (
   recipe: Recipe,
   quotients: Quotients,
   columns: Columns,
@@ -172,17 +172,17 @@ test "so can each relative's role and name, and each yes or no, in quotients too
   )
 }
 
-test "so they can beside the longest type" {
+test "small terminals show each role, name and yes or no beside the longest type" {
   set_time_limit(120s)
   six_swaps = "(1 2), (3 4), (5 6), (7 8), (9 10), (11 12)"
   check_relatives(six_swaps, "{down}\r", each(terminals.smallest + [(80, 24)]))
 }
 
-test "so they can at each height where the lists go from taking turns to sharing" {
+test "the relatives can be read at each height where their lists go from taking turns to sharing" {
   check_relatives(polygon(6), "{end}\r", (each(40, 80), each(12..=21)))
 }
 
-test "so can the lists of a subgroup whose summary and hints take the most rows" {
+test "a subgroup's lists can be read while its summary and hints take the most rows" {
   // That's a Sylow 2-subgroup of S3, after this many quotients by the trivial subgroup.
   keys = "{end}\r/".repeat(each(0..=14)) + "{down}{down}\r"
   check_relatives("(1 2), (1 2 3)", keys, each(terminals.smallest))

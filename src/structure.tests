@@ -32,7 +32,7 @@ test "familiar nonabelian groups are named" {
   expect name_of("(12), (12345)") == "S5"
 }
 
-test "groups that only resemble those get no name" {
+test "groups that only resemble familiar ones get no name" {
   expect name_of("(12345678), (24)(37)(68)") is none  // semidihedral, of order 16
   expect name_of("(12345678), (26)(48)") is none      // modular, of order 16
   expect name_of("(12), (123), (456)") is none        // S3 × C3

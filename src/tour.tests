@@ -277,14 +277,17 @@ test "every screen of each sample says what the model does" {
   tour(edit student, Expected(typed), last_depth: 0, all_of)
 }
 
-test "so does every screen of the small samples' quotients, and of their quotients" {
+test "every screen of the small samples says what the model does, down through two quotients" {
   set_time_limit(120s)
   typed = each(Sample.all.filter(sample => sample.order <= 24)).typed
   var student = Student(typed)
   tour(edit student, Expected(typed), last_depth: 2, all_of)
 }
 
-test "so do a few screens of any group, down through two quotients" (recipe: Recipe, seed: u32) {
+test "a few screens of any group say what the model does, down through two quotients" (
+  recipe: Recipe,
+  seed: u32,
+) {
   set_time_limit(120s)
   var student = Student(recipe.typed()), rng = random.new(seed)
   tour(edit student, Expected(recipe.typed()), last_depth: 2, list => {
@@ -293,7 +296,7 @@ test "so do a few screens of any group, down through two quotients" (recipe: Rec
   })
 }
 
-test "so does a chain of quotients that's long enough for the letters to start again" {
+test "a chain of quotients whose letters start again says what the model does" {
   var student = Student("(1 2), (1 2 3)", size: (120, 40))
 
   // a swap's, and the trivial one

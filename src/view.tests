@@ -10,7 +10,7 @@ test "a trail that doesn't fit drops whole steps, and says so" {
   expect student.text().starts_with("G › H1 › H2 › H24 › H101 ? help\n")
 }
 
-test "a last step that's too long by itself keeps its end" {
+test "a trail's last step that's too long by itself keeps its end" {
   var student = Student("(1 2)", size: (40, 12)).after("{end}\r/".repeat(8))
   expect student.text().starts_with("…/H2)/J2)/L2)/M2)/N2)/H2)/J2)/L2 ? help\n")
 }

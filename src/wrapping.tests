@@ -17,7 +17,7 @@ test "a long generator breaks between cycles, and its second line is indented" {
   ]
 }
 
-test "so it does among the cosets, where only a name's first line starts at the edge" {
+test "among the cosets, long elements break between cycles, and only a name starts at the edge" {
   lines = polygon_at_h29().after("c").read().panel(each("Left", "Right")).indented()
   expect lines[1..5] == [
     "  e,",

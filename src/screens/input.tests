@@ -68,7 +68,7 @@ fn outcome(widget: Widget, keys: Str, columns: Int) -> Outcome {
 
 type Columns = Int where 1 <= it <= 30
 
-test "apart from pasted lines, it acts and looks like the library's field" (
+test "apart from pasted lines, our field acts and looks like the library's" (
   pressed: List<Key>,
   columns: Columns,
 ) {

@@ -83,7 +83,7 @@ test "a short terminal still lists the largest proper subgroups and the conjugat
   expect screen.contains("│H10 4 ") and screen.contains("│H3 e ")
 }
 
-test "there the elements take the lists' place for as long as they have the focus" {
+test "on a short terminal, the elements take the lists' place while they have the focus" {
   (there, back) = each(("\t\t", "\t"), (shift_tab, shift_tab))
   var reader = Student(s4, size: (80, 10))
   for (keys, shown) in [("\r", "│H2 "), (there, "│order 1: "), (back, "│H2 ")] {

@@ -133,6 +133,15 @@ test "a coset's name is refused with what to leave out, and can be mended" {
   expect student.names() == "J1 J3"
 }
 
+test "a refusal replaces the one before, and is gone when the field opens again" {
+  var student = Student(s4).after("no4\r\r/e(1 2)H13\r")
+  expect student.field()[1..] == ["(1 2)H13", leave_out_name]
+  student.press("{clear_field}(1 5)\r")
+  expect student.field()[1..] == ["(1 5)", "Not in this group: (1 5)."]
+  student.press("{escape}e")
+  expect student.field()[1..] == [""]
+}
+
 test "in a further quotient, a coset's name is refused before any other reason" {
   var student = Student(s4)
   student.press("no4\r\r/o3\r\r/")

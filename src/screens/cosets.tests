@@ -20,3 +20,10 @@ test "each side's cosets scroll to the last one" {
   expect Student(s5).after("{keys}{end}").text().contains("(1 5 4 3 2)H156:")
   expect Student(s5).after("{keys}\t{end}").text().contains("H156(1 5 4 3 2):")
 }
+
+test "a second Tab comes back to the left cosets, which scroll by themselves" {
+  screen = Student(s5).after("{end}\rc\t\t{end}").read()
+  expect screen.lines[0].starts_with("G › H156 › cosets ")
+  expect screen.panel("Left").sections().last() == "(1 5 4 3 2)H156: (1 5 4 3 2)"
+  expect screen.panel("Right").sections()[0] == "H156e: e"
+}

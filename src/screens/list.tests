@@ -1,5 +1,5 @@
 // The filters on properties and order. contents.tests has the one on elements.
-import ../keys { escape }
+import ../keys { backspace, escape, paste }
 import ../samples { s4 }
 import ../student { Student }
 
@@ -38,4 +38,33 @@ test "Enter opens nothing when no subgroup matches" {
 test "a size that's refused or canceled leaves the filter as it was" {
   expect Student(s4).after("o4\ronq\r").text().contains("isn't a number")
   expect Student(s4).after("o4\ronq\r{escape}").text() == Student(s4).after("o4\r").text()
+}
+
+// The field for orders, and then any reason for refusing what's in it.
+fn Student.orders_field(edit self) -> List<Text> { @read().panel("How many").texts()[1..] }
+
+test "the field for orders opens empty, and entering nothing turns just that filter off" {
+  var student = Student(s4).after("no4-8\r")
+  expect student.names() == "H13"
+  student.press("o")
+  expect student.orders_field() == [""]
+  student.press("\r")
+  expect student.names() == "H1 H2 H13 H30"
+}
+
+test "a refused range can be mended, and its refusal stays until Enter" {
+  refusal = "That isn't a number or a rising range."
+  var student = Student(s4).after("o4\ro12-4\r")
+  expect student.orders_field() == ["12-4", refusal] and student.title() == "7 of 30 subgroups"
+  student.press(backspace)
+  expect student.orders_field() == ["12-", refusal]
+  student.press("\r")
+  expect student.names() == "H1 H2" and student.shows("[order 12 or more]")
+}
+
+test "in the field for orders, a pasted line break is a blank" {
+  var student = Student(s4).after("o" + paste("4-\n8\n"))
+  expect student.orders_field() == ["4- 8"]
+  student.press("\r")
+  expect student.title() == "14 of 30 subgroups"
 }

@@ -1,5 +1,5 @@
 // Walks that a worksheet might ask for. tour.tests compares every page of relatives with the model.
-import ../keys { down, end, escape, home }
+import ../keys { down, end, escape, home, shift_tab }
 import ../samples { s4, s5 }
 import ../student { Student }
 import ../terminals
@@ -55,6 +55,11 @@ test "S4's derived series can be followed down, and back" {
   reader.press(escape + escape)
   expect reader.trail() == "G › H1 › relatives › H2 › relatives"
   expect reader.selection() == "Commutator"
+}
+
+test "Shift-Tab goes round to the subgroups above, and Enter opens the selected one" {
+  var reader = Student(s4).after("{open(21)}r{shift_tab}{end}\r")
+  expect reader.trail() == "G › H21 › relatives › H10"
 }
 
 test "a filter hides no relative, and is still set on going back" {

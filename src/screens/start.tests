@@ -1,5 +1,5 @@
 // Choosing a group. paste.tests and refusals.tests say more about its field.
-import ../keys { down, escape, home }
+import ../keys { clear_field, ctrl, down, escape, home }
 import ../samples { s4 }
 import ../student { Student }
 
@@ -25,4 +25,23 @@ test "on coming back to the field, the cursor is at its end" {
 test "the old group stays until a new one is accepted" {
   expect Student(s4).after("g(\r{escape}").text().contains("G ≅ S4")
   expect Student(s4).after("g, (4 5)\r").text().contains("G ≅ S5")
+}
+
+test "on coming back to the field, refused text is still there, but its refusal isn't" {
+  var student = Student(s4).after("g{clear_field}(1 1)\r")
+  expect student.shows("Point 1 is repeated")
+  student.press(escape)
+  expect student.read() == Student(s4).read()
+  student.press("g")
+  expect student.text().contains("│ > (1 1) │") and not student.shows("repeated")
+}
+
+test "Ctrl with H, A, E, B and F deletes and moves in the field" {
+  var student = Student.at_start()
+  student.press("1 2), (3 5{ctrl('h')}4)")
+  student.press("{ctrl('a')}(")
+  student.press(ctrl('e') + ctrl('b').repeat(2) + ctrl('f') + " 5")
+  expect student.text().contains("│ > (1 2), (3 4 5) │")
+  student.press("\r")
+  expect student.shows("G ≅ C6,") and student.title() == "4 subgroups"
 }

@@ -99,3 +99,21 @@ test "a summary that gives way to the lists is whole while the elements have the
   student.press("\t")
   expect student.text().contains("so it has no quotient)\n╭")
 }
+
+test "a subgroup's own row among its conjugates opens nothing, and b opens and closes another's g" {
+  var student = Student(s4).after("{down}{down}\r\t\r")
+  expect student.trail() == "G › H3"
+  student.press(down)
+  before = student.read()
+  student.press("b")
+  expect student.read().panel("H5 = gH3g⁻¹").texts() == ["g = (1 3)"]
+  student.press("b")
+  expect student.read() == before
+}
+
+test "b does nothing where a subgroup has no conjugate but itself" {
+  var student = Student(s4).after("{down}\r\t")
+  before = student.read()
+  student.press("b")
+  expect student.trail() == "G › H2" and student.read() == before
+}

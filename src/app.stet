@@ -1,14 +1,14 @@
 // The program's state, and what the student can do to it. It knows nothing about the screen.
 import extra/tui { Editor }
-import ./catalog { Catalog, has_subgroup_name }
+import ./catalog { Catalog }
 import ./conjugacy { Conjugate, are_the_conjugates, conjugates }
 import ./cosets { Coset, Side, are_the_cosets, cosets_of }
-import ./filter { Contents, Filter, NotInGroup, Orders }
+import ./filter { Contents, Filter, Orders }
 import ./combinations { TooLarge }
-import ./group { max_order }
 import ./lattice { are_the_maximal }
 import ./notation { Mistake }
 import ./properties { Property }
+import ./refusals { Refusal }
 import ./relatives { Above, are_the_above, are_the_relatives, relatives_of, smallest_above }
 
 pub data ListPage {
@@ -62,15 +62,8 @@ pub fn ListPage.submit_contents(edit self, catalog: Catalog) {
   }
 
   edit draft = @contents_draft else panic("no permutations are being typed")
-  contents = Contents.read(draft.typed.text(), catalog) catch e {
-    draft.problem = match e {
-      // No text with a name in it can be read, and a quotient's rows invite her to type one.
-      _ if catalog.is_quotient() and has_subgroup_name(draft.typed.text()) =>
-        "Leave out the subgroup's name, and type only the permutation."
-      Mistake(mistake) => mistake.message()
-      NotInGroup(outsider) => "Not in this group: {outsider.written}."
-    }
-
+  contents = Contents.read(draft.typed.text(), catalog) catch refusal {
+    draft.problem = refusal.message()
     return
   }
 
@@ -151,11 +144,12 @@ pub fn App.new() -> App { App {} }
 // Starts on the group that's typed, or says why it can't.
 pub fn App.submit(edit self) {
   catalog = Catalog(notation.read_all(@typed.text())) catch e {
-    @problem = match e {
-      Mistake(mistake) => mistake.message()
-      TooLarge(_) => "These generate more than {max_order} elements, which is too many to explore."
+    refusal: Refusal = match e {
+      Mistake(mistake) => :unreadable(mistake)
+      TooLarge(_) => :too_large
     }
 
+    @problem = refusal.message()
     return
   }
 

@@ -1,10 +1,11 @@
 // Narrows the list of subgroups by size, properties and elements.
-import ./catalog { Catalog, Facts }
+import ./catalog { Catalog, Facts, has_subgroup_name }
 import ./group { Element, Group }
 import ./lattice { last_with_all_is_generated }
 import ./notation
 import ./permutation { Permutation }
 import ./properties { Property, deserves }
+import ./refusals { Refusal }
 import ./span { has_all, is_generated_by }
 import ./subset { Subset }
 
@@ -40,8 +41,6 @@ pub data Contents {
   elements: List<Element> = [],
 }
 
-pub data NotInGroup { written: Text }
-
 // Reads permutations as a new group's are read. A blank asks for none.
 pub fn Contents.read(text: Str, catalog: Catalog) -> Contents {
   claim if text.is_blank() {
@@ -60,11 +59,16 @@ pub fn Contents.read(text: Str, catalog: Catalog) -> Contents {
   }
 
   if text.is_blank() { return Contents {} }
-  permutations = notation.read_all(text)
+  permutations = notation.read_all(text) catch mistake {
+    // A quotient's rows invite her to type a subgroup's name, which can never be read.
+    if catalog.is_quotient() and has_subgroup_name(text) { fail Refusal.subgroup_name }
+    fail Refusal.unreadable(mistake)
+  }
+
   var elements = List<Element>()
   for permutation in permutations {
-    element = catalog.element_for(permutation)
-      else fail NotInGroup { written: notation.write(permutation) }
+    element =
+      catalog.element_for(permutation) else fail Refusal.not_in_group(notation.write(permutation))
     elements.push_unique(element)
   }
 

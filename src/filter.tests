@@ -29,11 +29,11 @@ test "a blank asks for no permutations" {
 }
 
 test "the first permutation that isn't in the group is refused" {
-  expect Contents.read("(1 2 3), (2 1), (1 5)", a4()) fails NotInGroup { written: "(1 2)" }
+  expect Contents.read("(1 2 3), (2 1), (1 5)", a4()) fails :not_in_group("(1 2)")
 }
 
 test "text that can't be read is refused for that, whatever comes before the mistake" {
-  expect Contents.read("(1 2), (1 2 1)", a4()) fails notation.Mistake.repeated_point(1, "1 2 1")
+  expect Contents.read("(1 2), (1 2 1)", a4()) fails :unreadable(:repeated_point(1, "1 2 1"))
 }
 
 test "a subgroup has to contain all of the permutations" {

@@ -10,25 +10,6 @@ pub type Mistake =
   | repeated_point(Point, cycle: Text)
   | ambiguous_cycle(Text)
 
-pub fn Mistake.message(self) -> Text {
-  match self {
-    :expected_cycle => "Expected a permutation, written in cycles such as (1 2 3)."
-    :expected_point => "Expected a point's number, or a ) to close the cycle."
-    :expected_comma => "Expected a comma before the next permutation."
-    :bad_point(digits) =>
-      "{shortened(digits)} can't be a point. Points run from 1 to {Int.max_value()}."
-    :repeated_point(point, cycle) => "Point {point} is repeated in the cycle ({cycle})."
-    :ambiguous_cycle(digits) => "({shortened(digits)}) could be one point or several. Add spaces, or leave out a point that stays put."
-  }
-}
-
-// With more, a number could push the reason that follows it off a small screen.
-const most_digits_quoted = 30
-
-fn shortened(digits: Str) -> Text {
-  if digits.size <= most_digits_quoted { digits } else { "{digits[..most_digits_quoted]}…" }
-}
-
 const digit_set = ascii_set("0123456789")
 const blank_set = ascii_set_where(byte => byte.is_space())
 

@@ -1,5 +1,6 @@
 import ./helpers { images }
 import ./model
+import ./refusals { Refusal }
 import ./samples { Recipe }
 
 fn rewritten(text: Str) -> Text { read_all(text).map(read => write(read)).join(", ") }
@@ -76,5 +77,5 @@ type Token = Int where 0 <= it < 9
 
 test "any text is read or refused with a message" (tokens: List<Token>) {
   text = tokens.map(at => ["(", ")", "(1 2)", " ", ",", "0", "3", "e", "é"][at]).join("")
-  _ = read_all(text) catch mistake { expect not mistake.message().is_empty() }
+  _ = read_all(text) catch mistake { expect not Refusal.unreadable(mistake).message().is_empty() }
 }

@@ -6,6 +6,7 @@ import ../catalog { Catalog }
 import ../filter { Contents, Filter }
 import ../lattice { whole_group }
 import ../properties { Property }
+import ../refusals { Refusal }
 import ./input
 import ./widgets { Field, bold, headline }
 
@@ -107,7 +108,7 @@ fn orders_dialog(edit page: ListPage) {
     ui.text("Type 6, 4-12, 4- or -12, or nothing for any.")
     is_entered = ui.text_input("orders", edit draft.text)
     if draft.was_refused {
-      ui.text("That isn't a number or a rising range.", style: ui.theme().error)
+      ui.text(Refusal.not_orders.message(), style: ui.theme().error)
     }
 
     if is_entered { page.submit_orders() }

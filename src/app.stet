@@ -11,20 +11,20 @@ import ./properties { Property }
 import ./refusals { Refusal }
 import ./relatives { Above, are_the_above, are_the_relatives, relatives_of, smallest_above }
 
+// What's in a field, and why it was last refused. `T` is what the field's widget edits.
+pub type Draft<T> { pub typed: T, pub readonly problem: Text? = none }
+
+fn Draft.refuse(edit self, refusal: Refusal) { @problem = refusal.message() }
+
+// A filter that's being typed.
+pub type Dialog = orders(Draft<Text>) | contents(Draft<Editor>)
+
 pub data ListPage {
   filter: Filter = Filter {},
   // A row among those that pass the filter.
   selected: Size = 0,
-  // It's there while the student is typing a filter on size.
-  orders_draft: OrdersDraft? = none,
-  // It's there while she's typing the permutations that a subgroup has to contain.
-  contents_draft: ContentsDraft? = none,
+  dialog: Dialog? = none,
 }
-
-pub data OrdersDraft { text: Text = "", was_refused: Bool = false }
-
-// `problem` is why the last text was refused.
-pub data ContentsDraft { typed: Editor, problem: Text? = none }
 
 pub fn ListPage.cycle_filter(edit self, property: Property) {
   @filter.cycle(property)
@@ -33,47 +33,58 @@ pub fn ListPage.cycle_filter(edit self, property: Property) {
 
 pub fn ListPage.clear_filter(edit self) { self = ListPage {} }
 
-pub fn ListPage.submit_orders(edit self) {
-  edit draft = @orders_draft else panic("no orders are being typed")
-  match Orders.read(draft.text) {
-    some(orders) => self = ListPage { filter: Filter { ..@filter, orders } }
-    none => draft.was_refused = true
-  }
+// Opens an empty field.
+pub fn ListPage.ask_for_orders(edit self) {
+  claim keeps_list(old self, self)
+
+  @dialog = :orders(Draft { typed: "" })
 }
 
 // Opens the field on the text that's in force.
 pub fn ListPage.ask_for_contents(edit self) {
   claim keeps_list(old self, self)
 
-  @contents_draft = ContentsDraft { typed: Editor.with_text(@filter.contents.typed, []) }
+  @dialog = :contents(draft_of(@filter.contents.typed))
 }
 
-// Filters by the permutations that are typed, or says why it can't.
-pub fn ListPage.submit_contents(edit self, catalog: Catalog) {
-  claim if old @contents_draft is some(before) {
+// The cursor is at the text's end, and there's nothing to undo.
+fn draft_of(text: Str) -> Draft<Editor> { Draft { typed: Editor.with_text(text, []) } }
+
+// Filters by what's typed, or says why it can't.
+pub fn ListPage.submit_dialog(edit self, catalog: Catalog) {
+  claim if old @dialog is some(:contents(before)) {
     if Contents.read(before.typed.text(), catalog) returns contents {
-      @filter == Filter { ..old @filter, contents } and @selected == 0 and @contents_draft is none
+      @filter == Filter { ..old @filter, contents } and @selected == 0 and @dialog is none
     } else {
       keeps_list(old self, self)
-        and @contents_draft is some(after)
+        and @dialog is some(:contents(after))
         and after.typed.text() == before.typed.text()
         and after.problem is not none
     }
   }
 
-  edit draft = @contents_draft else panic("no permutations are being typed")
-  contents = Contents.read(draft.typed.text(), catalog) catch refusal {
-    draft.problem = refusal.message()
-    return
+  edit dialog = @dialog else panic("no dialog is open")
+  filter = match edit dialog {
+    :orders(draft) => {
+      orders = Orders.read(draft.typed) else return draft.refuse(:not_orders)
+      Filter { ..@filter, orders }
+    }
+    :contents(draft) => {
+      contents = Contents.read(draft.typed.text(), catalog) catch refusal {
+        return draft.refuse(refusal)
+      }
+
+      Filter { ..@filter, contents }
+    }
   }
 
-  self = ListPage { filter: Filter { ..@filter, contents } }
+  self = ListPage { filter }
 }
 
-pub fn ListPage.cancel_contents(edit self) {
+pub fn ListPage.cancel_dialog(edit self) {
   claim keeps_list(old self, self)
 
-  @contents_draft = none
+  @dialog = none
 }
 
 spec fn keeps_list(before: ListPage, after: ListPage) -> Bool {
@@ -129,10 +140,9 @@ pub type Link = subgroup(Size) | cosets(Size) | relatives(Size) | quotient(Size)
 pub data Visit { catalog: Frozen<Catalog>, page: Page }
 
 pub type App {
-  pub typed: Editor = Editor.new([]),
+  // The field on the screen for choosing a group.
+  pub draft: Draft<Editor> = draft_of(""),
   pub example: Size = 0,
-  // Why the last permutations were refused.
-  pub readonly problem: Text? = none,
   pub readonly is_choosing_group: Bool = true,
   pub shows_help: Bool = false,
   // The pages that led to the current one, which is last.
@@ -143,13 +153,12 @@ pub fn App.new() -> App { App {} }
 
 // Starts on the group that's typed, or says why it can't.
 pub fn App.submit(edit self) {
-  catalog = Catalog(notation.read_all(@typed.text())) catch e {
-    refusal: Refusal = match e {
+  catalog = Catalog(notation.read_all(@draft.typed.text())) catch e {
+    @draft.refuse(match e {
       Mistake(mistake) => :unreadable(mistake)
       TooLarge(_) => :too_large
-    }
+    })
 
-    @problem = refusal.message()
     return
   }
 
@@ -231,11 +240,10 @@ pub fn App.go_back(edit self) {
   @trail.truncate(@trail.size - 1)
 }
 
-// Puts this text in the field, with the cursor at its end and nothing to undo.
-pub fn App.retype(edit self, text: Str) { @typed = Editor.with_text(text, []) }
+pub fn App.retype(edit self, text: Str) { @draft = draft_of(text) }
 
 pub fn App.choose_group(edit self) {
-  @retype(@typed.text())
+  @retype(@draft.typed.text())
   @is_choosing_group = true
 }
 
@@ -243,6 +251,6 @@ pub fn App.choose_group(edit self) {
 pub fn App.resume(edit self) {
   require not @trail.is_empty()
 
-  @problem = none
+  @draft.problem = none
   @is_choosing_group = false
 }

@@ -51,7 +51,7 @@ test "any walk on any terminal stays on pages that fit their subgroups" (
 
     // A session doesn't list the keys that our own field takes.
     if student.app.is_choosing_group
-        or (visit.page is :list(list_page) and list_page.contents_draft is not none) {
+        or (visit.page is :list(list_page) and list_page.dialog is some(:contents(_))) {
       events += [:key(:char('e'), :plain), :key(:backspace, :plain)]
     }
 

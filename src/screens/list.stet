@@ -1,12 +1,11 @@
 // The screen that lists a group's subgroups, and filters them.
 import extra/term_ui as ui
 import extra/tui
-import ../app { Link, ListPage, OrdersDraft }
+import ../app { Draft, Link, ListPage }
 import ../catalog { Catalog }
 import ../filter { Contents, Filter }
 import ../lattice { whole_group }
 import ../properties { Property }
-import ../refusals { Refusal }
 import ./input
 import ./widgets { Field, bold, headline }
 
@@ -36,8 +35,7 @@ pub fn show(catalog: Catalog, edit page: ListPage) -> Link? {
 
   is_opened = not shown.is_empty() and ui.is_pressed(:enter, help: "open")
   if page.filter != Filter {} and ui.is_pressed(:char('x'), help: "clear") { page.clear_filter() }
-  orders_dialog(edit page)
-  contents_dialog(catalog, edit page)
+  filter_dialog(catalog, edit page)
   if is_opened { :subgroup(shown[page.selected]) } else { none }
 }
 
@@ -52,7 +50,7 @@ table key_for(property: Property) -> Char {
 fn filter_bar(edit page: ListPage) {
   orders = page.filter.orders
   var runs = filter_label('o', "order {orders.describe()}", is_on: orders != filter.Orders {})
-  if ui.is_pressed(:char('o')) { page.orders_draft = OrdersDraft {} }
+  if ui.is_pressed(:char('o')) { page.ask_for_orders() }
   for property in Property.all {
     wanted = page.filter.wanted.get(property)
     label = if wanted is some(false) { "not {property.label}" } else { "{property.label}" }
@@ -101,30 +99,43 @@ fn filter_label(key: Char, label: Str, is_on: Bool) -> List<tui.Run> {
   [tui.Run { text: "{key} ", style: bold }, state]
 }
 
-fn orders_dialog(edit page: ListPage) {
-  if page.orders_draft is none { return }
-  ui.dialog("orders", "How many elements?", () => {
-    edit draft = page.orders_draft else return
-    ui.text("Type 6, 4-12, 4- or -12, or nothing for any.")
-    is_entered = ui.text_input("orders", edit draft.text)
-    if draft.was_refused {
-      ui.text(Refusal.not_orders.message(), style: ui.theme().error)
+fn filter_dialog(catalog: Catalog, edit page: ListPage) {
+  (name, title, width): (Str, Str, Size) = match page.dialog {
+    none => return
+    some(:orders(_)) => ("orders", "How many elements?", 50)
+    some(:contents(_)) => ("contents", "Contains which permutations?", 78)
+  }
+
+  ui.dialog(name, title, width: :fixed(width), () => {
+    edit dialog = page.dialog else return
+    is_entered = match edit dialog {
+      :orders(draft) => orders_field(edit draft)
+      :contents(draft) => contents_field(catalog, edit draft)
     }
 
-    if is_entered { page.submit_orders() }
-    if ui.is_pressed(:escape, help: "cancel") { page.orders_draft = none }
+    if is_entered { page.submit_dialog(catalog) }
+    if ui.is_pressed(:escape, help: "cancel") { page.cancel_dialog() }
   })
 }
 
-fn contents_dialog(catalog: Catalog, edit page: ListPage) {
-  if page.contents_draft is none { return }
-  ui.dialog("contents", "Contains which permutations?", width: :fixed(78), () => {
-    edit draft = page.contents_draft else return
-    ui.text("Type cycles, with commas between permutations, or nothing for any.")
-    if catalog.is_quotient() { ui.text("Each stands for its coset.") }
-    is_entered = input.show("contents", edit draft.typed, placeholder: "")
-    if draft.problem is some(problem) { ui.text(problem, style: ui.theme().error) }
-    if is_entered { page.submit_contents(catalog) }
-    if ui.is_pressed(:escape, help: "cancel") { page.cancel_contents() }
-  })
+// Returns true when Enter is pressed. It's the library's field, since a pasted line break means no
+// comma here.
+fn orders_field(edit draft: Draft<Text>) -> Bool {
+  ui.text("Type 6, 4-12, 4- or -12, or nothing for any.")
+  is_entered = ui.text_input("orders", edit draft.typed)
+  problem_text(draft)
+  is_entered
+}
+
+// Returns true when Enter is pressed.
+fn contents_field(catalog: Catalog, edit draft: Draft<tui.Editor>) -> Bool {
+  ui.text("Type cycles, with commas between permutations, or nothing for any.")
+  if catalog.is_quotient() { ui.text("Each stands for its coset.") }
+  is_entered = input.show("contents", edit draft.typed, placeholder: "")
+  problem_text(draft)
+  is_entered
+}
+
+fn problem_text<T>(draft: Draft<T>) {
+  if draft.problem is some(problem) { ui.text(problem, style: ui.theme().error) }
 }

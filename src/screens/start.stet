@@ -22,12 +22,12 @@ pub fn show(edit app: App) {
     )
     ui.row(gap: 1, () => {
       ui.label(">", style: ui.theme().focus)
-      if input.show("permutations", edit app.typed, placeholder: "such as (1 2)(3 4), (1 2 3)") {
-        app.submit()
-      }
+      placeholder = "such as (1 2)(3 4), (1 2 3)"
+      if input.show("permutations", edit app.draft.typed, placeholder) { app.submit() }
     })
 
-    ui.text(app.problem else "", style: ui.theme().error)
+    // This takes a row even when it's empty, so that a refusal doesn't move the examples.
+    ui.text(app.draft.problem else "", style: ui.theme().error)
     if ui.is_pressed(:down, help: "examples") { ui.focus("examples") }
   })
 

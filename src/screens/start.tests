@@ -36,6 +36,13 @@ test "on coming back to the field, refused text is still there, but its refusal 
   expect student.text().contains("│ > (1 1) │") and not student.shows("repeated")
 }
 
+test "a short refusal doesn't move the examples" {
+  var student = Student.at_start()
+  examples = student.read().panel("Examples")
+  student.press("(1 1)\r")
+  expect student.shows("Point 1 is repeated") and student.read().panel("Examples") == examples
+}
+
 test "Ctrl with H, A, E, B and F deletes and moves in the field" {
   var student = Student.at_start()
   student.press("1 2), (3 5{ctrl('h')}4)")

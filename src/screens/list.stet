@@ -7,36 +7,28 @@ import ../filter { Contents, Filter }
 import ../lattice { whole_group }
 import ../properties { Property }
 import ./input
-import ./widgets { Field, bold, headline }
+import ./tables { Column }
+import ./widgets { bold, headline }
 
 pub fn show(catalog: Catalog, edit page: ListPage) -> Link? {
   ui.label("{headline(catalog, catalog.name, whole_group)}, {catalog.origin}", style: bold)
   filter_bar(edit page)
   shown = page.filter.matching(catalog)
   total = catalog.facts.size.with_noun("subgroup", "subgroups")
-  ui.panel(
-    if page.filter == Filter {} { total } else { "{shown.size.with_commas()} of {total}" },
-    () => {
-      if shown.is_empty() {
-        ui.text("No subgroup matches. Press x to clear the filters.")
-      }
+  title = if page.filter == Filter {} { total } else { "{shown.size.with_commas()} of {total}" }
+  var opened: Size? = none
+  ui.panel(title, () => {
+    if shown.is_empty() {
+      ui.text("No subgroup matches. Press x to clear the filters.")
+    }
 
-      fields: List<Field> = [:id, :order, :kind, :properties, :generators]
-      columns = fields.map(field => field.column(catalog, shown))
-      page.selected = ui.table_list(
-        "subgroups",
-        columns,
-        shown.size,
-        page.selected,
-        (row, column) => fields[column].show(catalog, shown[row]),
-      )
-    },
-  )
+    columns: List<Column> = [:name, :order, :kind, :properties, :generators]
+    opened = tables.show("subgroups", catalog, shown, columns, edit page.selected)
+  })
 
-  is_opened = not shown.is_empty() and ui.is_pressed(:enter, help: "open")
   if page.filter != Filter {} and ui.is_pressed(:char('x'), help: "clear") { page.clear_filter() }
   filter_dialog(catalog, edit page)
-  if is_opened { :subgroup(shown[page.selected]) } else { none }
+  :subgroup(try opened)
 }
 
 table key_for(property: Property) -> Char {

@@ -3,7 +3,8 @@ import extra/term_ui as ui
 import ../app { Link, RelativesPage, RelativesPane }
 import ../catalog { Catalog }
 import ../relatives { Role }
-import ./widgets { Field, bold, headline, keep_focus }
+import ./tables { Column, Extra }
+import ./widgets { bold, headline, keep_focus }
 
 // That's a row for each role, the header and the border.
 const roles_height = Role.all.size + 3
@@ -26,14 +27,12 @@ pub fn show(catalog: Catalog, edit page: RelativesPage) -> Link? {
     }
 
     ui.column(height: upper, () => {
-      if roles_panel(catalog, edit page) { link = :subgroup(page.relatives[page.selected_role]) }
+      if roles_panel(catalog, edit page) is some(opened) { link = :subgroup(opened) }
     })
 
     ui.text(explanation(catalog, page))
     ui.column(height: lower, () => {
-      if above_panel(catalog, edit page) {
-        link = :subgroup(page.above[page.selected_above].position)
-      }
+      if above_panel(catalog, edit page) is some(opened) { link = :subgroup(opened) }
     })
   })
 
@@ -50,58 +49,47 @@ fn summary(catalog: Catalog, position: Size) {
   ui.text(headline(catalog, catalog.subgroup_name(position) + source, position), style: bold)
 }
 
-// Returns true when the student opens the selected relative.
-fn roles_panel(catalog: Catalog, edit page: RelativesPage) -> Bool {
-  var is_opened = false
+// Returns the relative that the student opens.
+fn roles_panel(catalog: Catalog, edit page: RelativesPage) -> Size? {
+  var opened: Size? = none
   ui.panel("Relatives", () => {
-    fields: List<Field> = [:id, :order, :index, :kind, :generators]
-    roles = ui.TableColumn { title: "Role", width: :fixed(Role.normal_closure.label.size) }
-    page.selected_role = ui.table_list(
+    roles = Extra {
+      title: "Role",
+      width: Role.normal_closure.label.size,
+      cells: Role.all.map(role => copy role.label),
+    }
+
+    columns: List<Column> = [:extra(roles), :name, :order, :index, :kind, :generators]
+    opened = tables.show(
       RelativesPane.roles.name,
-      [roles] + fields.map(field => field.column(catalog, page.relatives)),
-      Role.all.size,
-      page.selected_role,
-      (row, column) => match column {
-        0 => ui.label(Role.all[row].label)
-        else => fields[column - 1].show(catalog, page.relatives[row])
-      },
+      catalog,
+      page.relatives,
+      columns,
+      edit page.selected_role,
     )
-    is_opened = ui.is_pressed(:enter, help: "open")
   })
 
-  is_opened
+  opened
 }
 
-// Returns true when the student opens the selected subgroup.
-fn above_panel(catalog: Catalog, edit page: RelativesPage) -> Bool {
-  var is_opened = false
-  name = catalog.subgroup_name(page.position)
-  count = page.above.size
-  ui.panel(count.with_noun("smallest subgroup above", "smallest subgroups above"), () => {
-    if count == 0 { ui.text("Nothing is above the whole group.") }
+// Returns the subgroup that the student opens.
+fn above_panel(catalog: Catalog, edit page: RelativesPage) -> Size? {
+  var opened: Size? = none
+  rows = page.above.map(above => above.position)
+  ui.panel(rows.size.with_noun("smallest subgroup above", "smallest subgroups above"), () => {
+    if rows.is_empty() { ui.text("Nothing is above the whole group.") }
+    question = "{catalog.subgroup_name(page.position)} normal in it?"
+    answers = Extra {
+      title: question,
+      width: question.size,
+      cells: page.above.map(above => copy if above.normalizes { "yes" } else { "no" }),
+    }
 
-    rows = page.above.map(above => above.position)
-    fields: List<Field> = [:id, :order, :kind]
-    question = "{name} normal in it?"
-    columns = fields.map(field => field.column(catalog, rows)) + [
-      ui.TableColumn { title: question, width: :fixed(question.size) },
-      Field.generators.column(catalog, rows),
-    ]
-    page.selected_above = ui.table_list(
-      RelativesPane.above.name,
-      columns,
-      count,
-      page.selected_above,
-      (row, column) => match column {
-        0..=2 => fields[column].show(catalog, rows[row])
-        3 => ui.label(if page.above[row].normalizes { "yes" } else { "no" })
-        else => Field.generators.show(catalog, rows[row])
-      },
-    )
-    is_opened = count > 0 and ui.is_pressed(:enter, help: "open")
+    columns: List<Column> = [:name, :order, :kind, :extra(answers), :generators]
+    opened = tables.show(RelativesPane.above.name, catalog, rows, columns, edit page.selected_above)
   })
 
-  is_opened
+  opened
 }
 
 fn explanation(catalog: Catalog, page: RelativesPage) -> Text {

@@ -3,8 +3,9 @@ import extra/term_ui as ui
 import ../app { Link, Pane, SubgroupPage }
 import ../catalog { Catalog }
 import ./elements { Section }
+import ./tables { Column, Extra }
 import ./widgets {
-  Field, bold, headline, is_quotient_pressed, keep_focus, property_labels, reading_dialog,
+  bold, headline, is_quotient_pressed, keep_focus, property_labels, reading_dialog,
 }
 
 // This fits the longest title of the largest proper subgroups, and their names, orders and types.
@@ -101,13 +102,10 @@ fn lists(catalog: Catalog, edit page: SubgroupPage, columns: Size) -> Link? {
   var link: Link? = none
   ui.row(() => {
     left_width = maximal_width(columns, relabeling_width(catalog, page))
-    if maximal_panel(catalog, edit page, left_width) {
-      link = :subgroup(page.maximal[page.selected_maximal])
-    }
-
-    if conjugates_panel(catalog, edit page, columns - left_width) {
-      chosen = page.conjugates[page.selected_conjugate].position
-      if chosen != page.position { link = :subgroup(chosen) }
+    if maximal_panel(catalog, edit page, left_width) is some(opened) { link = :subgroup(opened) }
+    if conjugates_panel(catalog, edit page, columns - left_width) is some(opened)
+        and opened != page.position {
+      link = :subgroup(opened)
     }
   })
 
@@ -128,57 +126,39 @@ fn relabeling_width(catalog: Catalog, page: SubgroupPage) -> Size {
   (sizes.max() else 0) + 1
 }
 
-// Returns true when the student opens the selected subgroup.
-fn maximal_panel(catalog: Catalog, edit page: SubgroupPage, width: Size) -> Bool {
-  var is_opened = false
-  count = page.maximal.size
-  title = count.with_noun("largest proper subgroup", "largest proper subgroups")
+// Returns the subgroup that the student opens.
+fn maximal_panel(catalog: Catalog, edit page: SubgroupPage, width: Size) -> Size? {
+  var opened: Size? = none
+  title = page.maximal.size.with_noun("largest proper subgroup", "largest proper subgroups")
   ui.panel(title, width: :fixed(width), () => {
-    fields: List<Field> = [:id, :order, :kind, :generators]
-    columns = fields.map(field => field.column(catalog, page.maximal))
-    page.selected_maximal = ui.table_list(
-      Pane.maximal.name,
-      columns,
-      count,
-      page.selected_maximal,
-      (row, column) => fields[column].show(catalog, page.maximal[row]),
-    )
-    is_opened = count > 0 and ui.is_pressed(:enter, help: "open")
+    columns: List<Column> = [:name, :order, :kind, :generators]
+    opened =
+      tables.show(Pane.maximal.name, catalog, page.maximal, columns, edit page.selected_maximal)
   })
 
-  is_opened
+  opened
 }
 
-// Returns true when the student opens the selected conjugate.
-fn conjugates_panel(catalog: Catalog, edit page: SubgroupPage, width: Size) -> Bool {
-  var is_opened = false
+// Returns the conjugate that the student opens.
+fn conjugates_panel(catalog: Catalog, edit page: SubgroupPage, width: Size) -> Size? {
+  var opened: Size? = none
   count = page.conjugates.size
   title = if count == 1 { "No conjugate but itself" } else { "{count} conjugates" }
   ui.panel(title, width: :fixed(width), () => {
     rows = page.conjugates.map(conjugate => conjugate.position)
-    relabelings = catalog.names_of(page.conjugates.map(conjugate => conjugate.relabeling))
-    columns = [
-      Field.id.column(catalog, rows),
-      ui.TableColumn { title: "By", width: :fixed(relabeling_width(catalog, page)) },
-      Field.generators.column(catalog, rows),
-    ]
-    page.selected_conjugate = ui.table_list(
-      Pane.conjugates.name,
-      columns,
-      count,
-      page.selected_conjugate,
-      (row, column) => match column {
-        0 => Field.id.show(catalog, rows[row])
-        1 => ui.label(relabelings[row], style: ui.theme().muted)
-        else => Field.generators.show(catalog, rows[row])
-      },
-    )
+    relabelings = Extra {
+      title: "By",
+      width: relabeling_width(catalog, page),
+      cells: catalog.names_of(page.conjugates.map(conjugate => conjugate.relabeling)),
+      style: ui.theme().muted,
+    }
 
-    is_opened = ui.is_pressed(:enter, help: "open")
+    columns: List<Column> = [:name, :extra(relabelings), :generators]
+    opened = tables.show(Pane.conjugates.name, catalog, rows, columns, edit page.selected_conjugate)
     if count > 1 and ui.is_pressed(:char('b'), help: "By in full") { page.shows_relabeling = true }
   })
 
-  is_opened
+  opened
 }
 
 fn relabeling_dialog(catalog: Catalog, edit page: SubgroupPage) {

@@ -35,37 +35,3 @@ pub fn keep_focus<T: Plain>(edit focused: T, panels: [T], name_of: fn(T) -> Text
 pub fn reading_dialog(name: Str, title: Str, children: fn()) {
   ui.dialog(name, title, width: :fixed(78), () => ui.scroll(name, height: :fit, children))
 }
-
-// A column in a table of subgroups.
-pub table Field | title: Str {
-  id            | "Name"
-  order         | "Order"
-  index         | "Index"
-  kind          | "Type"
-  properties    | "Properties"
-  generators    | "Generators"
-}
-
-// The width goes by all the rows. With `:fit`, it would change as they're scrolled into view.
-pub fn Field.column(self, catalog: Catalog, rows: [Size]) -> ui.TableColumn {
-  if self is :generators { return ui.TableColumn { title: @title, width: :fill } }
-  var widest = @title.size
-  for position in rows { widest = max(widest, @cell(catalog, position).char_count()) }
-  ui.TableColumn { title: @title, width: :fixed(widest) }
-}
-
-pub fn Field.show(self, catalog: Catalog, position: Size) {
-  style = if self is :id { bold } else { tui.Style {} }
-  ui.label(@cell(catalog, position), style, if self is :order | :index { :right } else { :left })
-}
-
-fn Field.cell(self, catalog: Catalog, position: Size) -> Text {
-  match self {
-    :id => catalog.subgroup_name(position)
-    :order => "{catalog.facts[position].order}"
-    :index => "{catalog.index(position)}"
-    :kind => catalog.facts[position].familiar_name else ""
-    :properties => property_labels(catalog, position)
-    :generators => catalog.generator_names(position).join(", ")
-  }
-}

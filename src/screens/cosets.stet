@@ -4,7 +4,7 @@ import ../app { CosetsPage, Link }
 import ../catalog { Catalog }
 import ../cosets { Coset, Side }
 import ./elements { Section }
-import ./widgets { bold, is_quotient_pressed, keep_focus }
+import ./widgets { bold, is_quotient_pressed, track_focus }
 
 pub fn show(catalog: Catalog, edit page: CosetsPage) -> Link? {
   name = catalog.subgroup_name(page.position)
@@ -32,11 +32,7 @@ pub fn show(catalog: Catalog, edit page: CosetsPage) -> Link? {
     )
   })
 
-  keep_focus(edit page.side, Side.all, side => side.name)
-  if ui.is_pressed(:tab, help: "next") {
-    ui.focus(if page.side is :left { Side.right.name } else { Side.left.name })
-  }
-
+  track_focus(edit page.side, Side.all, side => side.name)
   if is_quotient_pressed(catalog, page.position) { :quotient(page.position) } else { none }
 }
 

@@ -4,7 +4,7 @@ import ../app { Link, RelativesPage, RelativesPane }
 import ../catalog { Catalog }
 import ../relatives { Role }
 import ./tables { Column, Extra }
-import ./widgets { bold, headline, keep_focus }
+import ./widgets { bold, headline, track_focus }
 
 // That's a row for each role, the header and the border.
 const roles_height = Role.all.size + 3
@@ -15,7 +15,7 @@ const least_rows_to_share = roles_height + 6
 
 pub fn show(catalog: Catalog, edit page: RelativesPage) -> Link? {
   summary(catalog, page.position)
-  keep_focus(edit page.pane, RelativesPane.all, pane => pane.name)
+  track_focus(edit page.pane, RelativesPane.all, pane => pane.name)
 
   var link: Link? = none
   ui.with_size((_, rows) => {
@@ -35,10 +35,6 @@ pub fn show(catalog: Catalog, edit page: RelativesPage) -> Link? {
       if above_panel(catalog, edit page) is some(opened) { link = :subgroup(opened) }
     })
   })
-
-  if ui.is_pressed(:tab, help: "next") {
-    ui.focus(RelativesPane.all[(Int(page.pane) + 1) % RelativesPane.all.size].name)
-  }
 
   link
 }

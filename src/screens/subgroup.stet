@@ -5,7 +5,7 @@ import ../catalog { Catalog }
 import ./elements { Section }
 import ./tables { Column, Extra }
 import ./widgets {
-  bold, headline, is_quotient_pressed, keep_focus, property_labels, reading_dialog,
+  bold, headline, is_quotient_pressed, property_labels, reading_dialog, track_focus,
 }
 
 // This fits the longest title of the largest proper subgroups, and their names, orders and types.
@@ -18,7 +18,7 @@ const least_rows_to_share = 10
 const least_list_rows = 4
 
 pub fn show(catalog: Catalog, edit page: SubgroupPage) -> Link? {
-  keep_focus(edit page.pane, Pane.all, pane => pane.name)
+  track_focus(edit page.pane, Pane.all, pane => pane.name)
 
   var link: Link? = none
   ui.with_size((_, rows) => {
@@ -30,10 +30,6 @@ pub fn show(catalog: Catalog, edit page: SubgroupPage) -> Link? {
 
     link = panels(catalog, edit page)
   })
-
-  if ui.is_pressed(:tab, help: "next") {
-    ui.focus(Pane.all[(Int(page.pane) + 1) % Pane.all.size].name)
-  }
 
   if ui.is_pressed(:char('c'), help: "cosets") { link = :cosets(page.position) }
 

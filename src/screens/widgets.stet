@@ -21,14 +21,19 @@ pub fn is_quotient_pressed(catalog: Catalog, position: Size) -> Bool {
   catalog.facts[position].properties.has(:normal) and ui.is_pressed(:char('/'), help: "quotient")
 }
 
-// The widgets forget the focus when a page is left. So this keeps `focused` up to date, and puts
-// the focus back there when the page is drawn again.
-pub fn keep_focus<T: Plain>(edit focused: T, panels: [T], name_of: fn(T) -> Text) {
+// Tab goes through the panels in order. The widgets forget the focus when a page is left, so this
+// also keeps `focused` up to date, and puts the focus back there when the page is drawn again.
+pub fn track_focus<T: Plain + Equal>(edit focused: T, panels: [T], name_of: fn(T) -> Text) {
   // In a page's first pass, `has_focus` still speaks of the page before, so only a change counts.
   current = panels.first_where(panel => ui.has_focus(name_of(panel)))
   has_moved = ui.has_changed("focus", current.map(panel => name_of(panel)) else "")
   if has_moved and current is some(panel) { focused = panel }
   ui.autofocus(name_of(focused))
+
+  if ui.is_pressed(:tab, help: "next") {
+    at = panels.find(focused) else panic("the focus is on one of the panels")
+    ui.focus(name_of(panels[(at + 1) % panels.size]))
+  }
 }
 
 // A dialog that's only for reading, which scrolls if it has to.

@@ -12,22 +12,30 @@ import ./subset { Subset }
 
 pub data Facts { order: Order, properties: List<Property>, familiar_name: Text? }
 
+type Depth = Int where it >= 1
+
+// What a quotient has that the student's own group doesn't.
+pub data AsQuotient {
+  // How many quotients were taken to get here.
+  depth: Depth,
+  // The names of the members of each element, which is a coset.
+  element_members: List<List<Text>>,
+  // Where each subgroup comes from, such as "H2/H13".
+  subgroup_sources: List<Text>,
+}
+
 pub type Catalog {
   pub readonly name: Text,
   // Where the group came from, such as "generated by (1 2), (1 2 3)".
   pub readonly origin: Text,
   pub readonly lattice: Lattice,
   pub readonly element_names: List<Text>,
-  // In a quotient, the names of the members of each element, which is a coset.
-  pub readonly element_members: List<List<Text>>? = none,
-  // In a quotient, where each subgroup comes from, such as "H2/H13".
-  pub readonly subgroup_sources: List<Text>? = none,
+  // It's none for the student's own group.
+  pub readonly as_quotient: AsQuotient? = none,
   // All the permutations of the student's own group, which its quotients share.
   permutations: List<Frozen<Permutation>>,
   // The element that each of those stands for here.
   stands_for: List<Element>,
-  // How many quotients were taken to get here.
-  depth: Size = 0,
   // These are in the same order as the lattice's subgroups.
   pub readonly facts: List<Facts>,
 }
@@ -102,11 +110,11 @@ pub fn Catalog.quotient(self, position: Size) -> Catalog? {
   claim if result is some(inner) {
     quotient(@lattice.group, @lattice.subgroups[position].members) is some(made)
       and inner.lattice.group == made.group
-      and inner.element_members is some(members)
-      and inner.element_names.size == members.size == made.cosets.size
+      and inner.as_quotient is some(details)
+      and inner.element_names.size == details.element_members.size == made.cosets.size
       and every at, coset in made.cosets {
         inner.element_names[at] == @coset_name(position, :left, coset)
-          and members[at] == @names_of(coset.members.list())
+          and details.element_members[at] == @names_of(coset.members.list())
       }
   }
 
@@ -129,15 +137,17 @@ pub fn Catalog.quotient(self, position: Size) -> Catalog? {
   divisor = @subgroup_name(position)
   from = sources(@lattice, made.cosets, lattice)
   Catalog {
-    name: if @depth == 0 { "{@name}/{divisor}" } else { "({@name})/{divisor}" },
+    name: if @is_quotient() { "({@name})/{divisor}" } else { "{@name}/{divisor}" },
     origin: "made of the cosets of {divisor} in {@name}",
     lattice,
     element_names: made.cosets.map(coset => @coset_name(position, :left, coset)),
-    element_members: made.cosets.map(coset => @names_of(coset.members.list())),
-    subgroup_sources: from.map(source => "{@subgroup_name(source)}/{divisor}"),
+    as_quotient: AsQuotient {
+      depth: @depth() + 1,
+      element_members: made.cosets.map(coset => @names_of(coset.members.list())),
+      subgroup_sources: from.map(source => "{@subgroup_name(source)}/{divisor}"),
+    },
     permutations: @permutations,
     stands_for: @stands_for.map(element => position_of_coset(made.cosets, element)),
-    depth: @depth + 1,
     facts,
   }
 }
@@ -161,13 +171,15 @@ pub fn Catalog.element_for(self, permutation: Permutation) -> Element? {
   @stands_for[try @permutations.find_where(known => known.value == permutation)]
 }
 
-pub fn Catalog.is_quotient(self) -> Bool { @depth > 0 }
+pub fn Catalog.is_quotient(self) -> Bool { @as_quotient is not none }
+
+fn Catalog.depth(self) -> Int { @as_quotient?.depth else 0 }
 
 const name_letters = "HJLMN"  // There's no K, since K4 usually means the Klein group.
 
 // A quotient uses the next letter, so that its subgroups aren't mistaken for its parent's.
 pub fn Catalog.subgroup_name(self, position: Size) -> Text {
-  "{Char(name_letters[@depth % name_letters.size])}{position + 1}"
+  "{Char(name_letters[@depth() % name_letters.size])}{position + 1}"
 }
 
 // Whether any part of the text looks like a subgroup's name, in any group or quotient.

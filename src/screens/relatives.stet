@@ -41,7 +41,7 @@ pub fn show(catalog: Catalog, edit page: RelativesPage) -> Link? {
 
 // Such as "J2 = H2/H13 ≅ C3, order 3".
 fn summary(catalog: Catalog, position: Size) {
-  source = if catalog.subgroup_sources is some(sources) { " = {sources[position]}" } else { "" }
+  source = catalog.as_quotient.map(details => " = {details.subgroup_sources[position]}") else ""
   ui.text(headline(catalog, catalog.subgroup_name(position) + source, position), style: bold)
 }
 

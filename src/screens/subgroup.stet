@@ -79,11 +79,11 @@ fn elements_panel(catalog: Catalog, position: Size) {
 fn element_sections(catalog: Catalog, position: Size) -> List<Section> {
   group = catalog.lattice.group
   members = catalog.lattice.subgroups[position].members.list().sorted_by(a => group.order_of(a))
-  if catalog.element_members is some(cosets) {
+  if catalog.as_quotient is some(details) {
     return members.map(a => {
       Section {
         heading: "{catalog.element_names[a]}, order {group.order_of(a)}:",
-        names: cosets[a],
+        names: details.element_members[a],
       }
     })
   }

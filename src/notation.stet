@@ -11,7 +11,6 @@ pub type Mistake =
   | ambiguous_cycle(Text)
 
 const digit_set = ascii_set("0123456789")
-const blank_set = ascii_set_where(byte => byte.is_space())
 
 // The runs of digits between a pair of parentheses.
 type WrittenCycle = List<Text>
@@ -24,24 +23,6 @@ pub fn write(permutation: Permutation) -> Text {
 
 pub fn write_all(permutations: [Permutation]) -> Text {
   permutations.map(permutation => write(permutation)).join(", ")
-}
-
-// Pasted text, as it would be typed. Line breaks between two permutations become a comma, as do
-// those after the last one, since the next paste may bring another. Any others become blanks.
-pub fn on_one_line(pasted: Str) -> Text {
-  var scanner = scan.new(pasted), line = ""
-  while not scanner.is_at_end() {
-    word = scanner.eat_until_one_of(blank_set)
-    gap = scanner.eat_while(blank_set)
-    blanks = gap.replace("\r\n", " ").replace("\r", " ").replace("\n", " ")
-    is_separator = (gap.has('\r') or gap.has('\n'))
-      and word.bytes.last() is some(')' | 'e')
-      and scanner.peek() is none | some('(' | 'e')
-    line.add(word)
-    line.add(if is_separator { ", " } else { blanks[..] })
-  }
-
-  line
 }
 
 // Reads one or more permutations with commas between them. Spare commas may follow any of them.

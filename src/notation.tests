@@ -45,17 +45,6 @@ expect read_all("(1 9223372036854775808)") fails :bad_point("9223372036854775808
 expect read_all("(1 2 1)") fails :repeated_point(1, "1 2 1")
 expect read_all("(12), (1 2 3)") fails :ambiguous_cycle("12")
 
-test on_one_line {
-  "(1 2) \r\n\t\n (3 4)\re\ne\r\n(5 6)" => "(1 2), (3 4), e, e, (5 6)"
-  "\n(1\r\n2),\r(3 4)\n,e\r\n"          => " (1 2), (3 4) ,e, "
-  "(1 2) \r\n\t"                        => "(1 2), "
-  "(1 2),\n"                            => "(1 2), "
-  "(1 2\n"                              => "(1 2 "
-  "(1 2) \t(3 4)"                       => "(1 2) \t(3 4)"
-  "(1 2)\né\n(3 4)"                     => "(1 2) é (3 4)"
-  ""                                    => ""
-}
-
 type FewPoints = Int where 1 <= it <= 12
 
 test "a product of swaps moves points as the swaps do, and reads back" (

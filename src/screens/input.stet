@@ -2,7 +2,7 @@
 // that makes every pasted line break a blank, and has no way to insert other text at its cursor.
 import extra/term_ui as ui
 import extra/tui
-import ../notation
+import ../pasting
 
 // Returns true when Enter is pressed.
 pub fn show(name: Str, edit editor: tui.Editor, placeholder: Str) -> Bool {
@@ -11,8 +11,8 @@ pub fn show(name: Str, edit editor: tui.Editor, placeholder: Str) -> Bool {
     is_entered = ui.is_pressed(:enter)
     ui.on_event(event => {
       match event {
-        :paste(text) => insert_pasted(edit editor, text)
-        :key(:char('j'), :ctrl) => insert_pasted(edit editor, "\n")  // That's how an LF arrives.
+        :paste(text) => pasting.insert(edit editor, text)
+        :key(:char('j'), :ctrl) => pasting.insert(edit editor, "\n")  // That's how an LF arrives.
         :key(key, mods) if edits_one_line(key, mods) => return editor.handle_event(event)
         else => return false
       }
@@ -31,24 +31,6 @@ pub fn show(name: Str, edit editor: tui.Editor, placeholder: Str) -> Bool {
   })
 
   is_entered
-}
-
-// What a line break means depends on the last character before it that isn't a blank, so a paste is
-// read together with the text from there to the cursor.
-fn insert_pasted(edit editor: tui.Editor, pasted: Str) {
-  blanks_start = editor.before_cursor.trim_end().size
-  last = editor.before_cursor[..blanks_start].last_bytes(1)
-  blanks = editor.before_cursor[blanks_start..]
-  line = notation.on_one_line("{last}{blanks}{pasted}")
-  following = line[last.size..]
-  if following.strip_prefix(blanks) is some(added) {
-    _ = editor.handle_event(:paste(added))
-  } else {
-    // The blanks give way to a comma, in one step to undo.
-    editor.end_undo_step()
-    _ = editor.replace(blanks_start, editor.before_cursor.size, following)
-    editor.end_undo_step()
-  }
 }
 
 // The editor has other keys too, for a history and for text of several lines.

@@ -1,4 +1,4 @@
-// Choosing a group. paste.tests and refusals.tests say more about its field.
+// Choosing a group. pasting.tests and refusals.tests say more about its field.
 import ../keys { clear_field, ctrl, down, escape, home }
 import ../samples { s4 }
 import ../student { Student }

@@ -5,6 +5,20 @@ import ./keys { backspace, home, left, paste, undo }
 import ./samples { Recipe, s4 }
 import ./student { Field, Screen, Student }
 
+test on_one_line {
+  "", "(1 2) \r\n\t\n (3 4)\re\ne\r\n(5 6)" => "(1 2), (3 4), e, e, (5 6)"
+  "", "\n(1\r\n2),\r(3 4)\n,e\r\n"          => " (1 2), (3 4) ,e, "
+  "", "(1 2) \r\n\t"                        => "(1 2), "
+  "", "(1 2),\n"                            => "(1 2), "
+  "", "(1 2\n"                              => "(1 2 "
+  "", "(1 2) \t(3 4)"                       => "(1 2) \t(3 4)"
+  "", "(1 2)\né\n(3 4)"                     => "(1 2) é (3 4)"
+  "", ""                                    => ""
+  "(1 2)", " \n(3 4)"                       => ", (3 4)"
+  "(1 2),", " \n(3 4)"                      => "  (3 4)"
+  "(1 2)", "(3\n4)"                         => "(3 4)"
+}
+
 test "permutations that are pasted one to a line get commas between them" {
   lines = "(1 2)\n(1 2 3)"
   expect Student.at_start().after(paste(lines)).text().contains("│ > (1 2), (1 2 3) │")

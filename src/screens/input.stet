@@ -36,9 +36,27 @@ pub fn show(name: Str, edit editor: tui.Editor, placeholder: Str) -> Bool {
 // The editor has other keys too, for a history and for text of several lines.
 fn edits_one_line(key: tui.Key, mods: tui.Mods) -> Bool {
   match key {
-    :char(letter) if mods.has_ctrl => "abefhkuwy_-/?".chars.has(letter)
-    :char(letter) if mods.has_alt => "bdf".chars.has(letter)
+    :char(letter) if mods.has_ctrl => edits_with_ctrl(letter)
+    :char(letter) if mods.has_alt => edits_with_alt(letter)
     :char(_) | :left | :right | :home | :end | :backspace | :delete => true
     else => false
   }
+}
+
+table edits_with_ctrl(key: Char) -> Bool {
+  'a' or 'e'        => true  // Go to the start or the end.
+  'b' or 'f'        => true  // Go back or forward a character.
+  'h'               => true  // Delete as Backspace does.
+  'u' or 'k'        => true  // Cut to the start or the end.
+  'w'               => true  // Cut back to a blank.
+  'y'               => true  // Put back the last cut.
+  '_' or '-' or '/' => true  // Undo.
+  '?'               => true  // Redo.
+  else              => false
+}
+
+table edits_with_alt(key: Char) -> Bool {
+  'b' or 'f' => true  // Go back or forward a word.
+  'd'        => true  // Cut the next word.
+  else       => false
 }

@@ -132,7 +132,7 @@ pub fn Lattice.maximal_in(self, outer: Size) -> List<Size> {
   require outer < @subgroups.size
   claim are_the_maximal(self, outer, result)
 
-  @positions().filter(inner => @is_maximal_in(inner, outer))
+  @positions().filter(inner => @is_maximal_in(inner, outer, :from_largest))
 }
 
 pub spec fn are_just_above(lattice: Lattice, inner: Size, listed: [Size]) -> Bool {
@@ -152,30 +152,28 @@ pub fn Lattice.just_above(self, inner: Size) -> List<Size> {
   require inner < @subgroups.size
   claim are_just_above(self, inner, result)
 
-  @positions().filter(outer => @is_just_above(outer, inner))
+  @positions().filter(outer => @is_maximal_in(inner, outer, :from_smallest))
 }
 
-// This answers as `is_maximal_in` does, but searches from the smallest subgroup up. Of the
-// thousands that can be above a small one, that soon rules out all but the lowest.
-fn Lattice.is_just_above(self, outer: Size, inner: Size) -> Bool {
+// Where to start looking for a subgroup between two others. The answer is the same either way, but
+// not the speed. Starting from the largest soon rules out most of the thousands that can be below a
+// large subgroup, and starting from the smallest does that for those above a small one.
+pub type Search = from_largest | from_smallest
+
+pub fn Lattice.is_maximal_in(self, inner: Size, outer: Size, search: Search) -> Bool {
   require inner < @subgroups.size, outer < @subgroups.size
   claim result == is_maximal(@group, @subgroups[inner].members, @subgroups[outer].members)
 
   if not @is_below(inner, outer) { return false }
-  for between in reverse 0..@subgroups.size {
-    if @is_below(between, outer) and @is_below(inner, between) { return false }
-  }
 
-  true
-}
-
-pub fn Lattice.is_maximal_in(self, inner: Size, outer: Size) -> Bool {
-  require inner < @subgroups.size, outer < @subgroups.size
-  claim result == is_maximal(@group, @subgroups[inner].members, @subgroups[outer].members)
-
-  if not @is_below(inner, outer) { return false }
-  for between in 0..@subgroups.size {
-    if @is_below(inner, between) and @is_below(between, outer) { return false }
+  // Each search begins with the test that's likelier to fail.
+  match search {
+    :from_largest => for between in 0..@subgroups.size {
+      if @is_below(inner, between) and @is_below(between, outer) { return false }
+    }
+    :from_smallest => for between in reverse 0..@subgroups.size {
+      if @is_below(between, outer) and @is_below(inner, between) { return false }
+    }
   }
 
   true

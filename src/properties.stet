@@ -56,7 +56,7 @@ pub fn properties_of(lattice: Lattice, position: Size) -> List<Property> {
     :normal => is_normal(lattice.group, members)
     :abelian => is_abelian(lattice.group, members)
     :cyclic => is_cyclic(lattice.group, members)
-    :maximal => lattice.is_maximal_in(position, whole_group)
+    :maximal => lattice.is_maximal_in(position, whole_group, :from_largest)
     :sylow => is_sylow_order(members.count(), lattice.group.order)
   })
 }

@@ -1,5 +1,5 @@
 // Narrows the list of subgroups by size, properties and elements.
-import ./catalog { Catalog, Facts, has_subgroup_name }
+import ./catalog { Catalog, has_subgroup_name }
 import ./group { Element, Group }
 import ./lattice { last_with_all_is_generated }
 import ./notation
@@ -104,11 +104,7 @@ pub fn Filter.cycle(edit self, property: Property) {
 
 // The positions of the subgroups that pass.
 pub fn Filter.matching(self, catalog: Catalog) -> List<Size> {
-  claim every at in 0..catalog.facts.size {
-    result.has(at) == is_asked_for(self, catalog.facts[at], catalog.lattice.subgroups[at].members)
-  }
-
-  // The same goes by the subgroups' own elements, whatever is listed about them.
+  // It goes by the subgroups' own elements, whatever is listed about them.
   claim every at, subgroup in catalog.lattice.subgroups {
     result.has(at) == suits(self, catalog.lattice.group, subgroup.members)
   }
@@ -130,8 +126,7 @@ pub fn Filter.matching(self, catalog: Catalog) -> List<Size> {
       )
   }
 
-  rows = catalog.lattice.positions()
-    .filter(at => @accepts(catalog.facts[at], catalog.lattice.subgroups[at].members))
+  rows = catalog.lattice.positions().filter(at => @accepts(catalog, at))
   proof if @asks_only_for_elements_of(catalog.lattice.group) {
     last_with_all_is_generated(catalog.lattice, @contents.elements, rows)
   }
@@ -145,13 +140,6 @@ spec fn Filter.asks_only_for_elements_of(self, group: Group) -> Bool {
     and every element in @contents.elements { element < group.order }
 }
 
-spec fn is_asked_for(filter: Filter, facts: Facts, members: Subset) -> Bool {
-  facts.order >= filter.orders.least
-    and (if filter.orders.most is some(most) { facts.order <= most })
-    and has_all(members, filter.contents.elements)
-    and every property, is_wanted in filter.wanted { facts.properties.has(property) == is_wanted }
-}
-
 spec fn suits(filter: Filter, group: Group, members: Subset) -> Bool {
   members.count() >= filter.orders.least
     and (if filter.orders.most is some(most) { members.count() <= most })
@@ -161,9 +149,12 @@ spec fn suits(filter: Filter, group: Group, members: Subset) -> Bool {
     }
 }
 
-fn Filter.accepts(self, facts: Facts, members: Subset) -> Bool {
-  claim result == is_asked_for(self, facts, members)
+fn Filter.accepts(self, catalog: Catalog, position: Size) -> Bool {
+  require position < catalog.facts.size
+  claim result == suits(self, catalog.lattice.group, catalog.lattice.subgroups[position].members)
 
+  facts = catalog.facts[position]
+  members = catalog.lattice.subgroups[position].members
   if facts.order < @orders.least { return false }
   if @orders.most is some(most) and facts.order > most { return false }
   if not @contents.elements.all(element => members.has(element)) { return false }

@@ -160,7 +160,8 @@ pub fn Lattice.just_above(self, inner: Size) -> List<Size> {
 // large subgroup, and starting from the smallest does that for those above a small one.
 pub type Search = from_largest | from_smallest
 
-pub fn Lattice.is_maximal_in(self, inner: Size, outer: Size, search: Search) -> Bool {
+// It's inline, so that each caller gets only the loop that it asks for.
+pub inline fn Lattice.is_maximal_in(self, inner: Size, outer: Size, search: Search) -> Bool {
   require inner < @subgroups.size, outer < @subgroups.size
   claim result == is_maximal(@group, @subgroups[inner].members, @subgroups[outer].members)
 

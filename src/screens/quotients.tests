@@ -30,3 +30,18 @@ test "a quotient is explored like any group, and its elements are cosets" {
 test "Q8 over its center is C2×C2, though it has no such subgroup" {
   expect Student("(1234)(5678), (1537)(2846)").after("o2\r\r/").text().contains("G/H5 ≅ C2×C2")
 }
+
+test "the first walk in README.md goes as it says" {
+  var student = Student.at_start().after("{s4}\r")
+  expect student.shows("G ≅ S4") and student.title() == "30 subgroups"
+  student.press("n")
+  expect student.names() == "H1 H2 H13 H30"
+  student.press("{down}\r")
+  expect student.shows("H2 ≅ A4")
+  student.press("\r")
+  expect student.shows("H13 ≅ C2×C2")
+  student.press("c")
+  expect student.shows("H13 splits G into 6 cosets")
+  student.press("/")
+  expect student.shows("G/H13 ≅ S3")
+}
